@@ -1,0 +1,47 @@
+fn listing(text: Str) -> List<Text> {
+  stock = parse(text)
+  stock.bins.map(bin => "{stock.name(bin.part)} x{bin.count}")
+}
+
+test "a list may have comments, blank lines and parts with no rating" {
+  text = "\u{feff}# Top drawer\r\n10k\t1% 100ppm 1/4W x12 # metal film\r\n\r\n 470 5% 250ppm 3"
+  expect listing(text) == ["470 5% x3", "10k 1% x12"]
+}
+
+test "lines for the same part add up, however they're spelled" {
+  expect listing("4k7 1% 50ppm 1/4W 2\n4700 1.0% 50.0ppm 250mW 3") == ["4.7k 1% x5"]
+}
+
+test "a part that has run out isn't in stock" { expect listing("1k 1% 50ppm 1W 0").is_empty() }
+
+test "parts that look alike get longer names, in an order that doesn't depend on the file's" {
+  lines = ["1k 1% 50ppm 1W 1", "1k 1% 50ppm 2W 1", "1k 1% 50ppm 1", "1k 1% 25ppm 1W 1"]
+  first = each(0..4)
+  expect listing((lines[first..] + lines[..first]).join("\n"))
+    == ["1k 1% 25ppm 1W x1", "1k 1% 50ppm 2W x1", "1k 1% 50ppm 1W x1", "1k 1% 50ppm unrated x1"]
+}
+
+test "a bad line is refused with its number" {
+  (line, problem) = each(
+    ("1k 1% 50ppm", Problem.columns),
+    ("1k 1% 50ppm 1W 2 spare", Problem.columns),
+    ("0 1% 50ppm 1W 2", Problem.value),
+    ("red 1% 50ppm 1W 2", Problem.value),
+    ("1k 100% 50ppm 1W 2", Problem.tolerance),
+    ("1k 1 50ppm 1W 2", Problem.tolerance),
+    ("1k 1% -50ppm 1W 2", Problem.drift),
+    ("1k 1% 50ppm 0W 2", Problem.rating),
+    ("1k 1% 50ppm 0.25 2", Problem.rating),
+    ("1k 1% 50ppm 1W", Problem.count),
+    ("1k 1% 50ppm 1W -2", Problem.count),
+    ("2k 1% 50ppm 1W 9223372036854775807", Problem.too_many),
+  )
+  expect parse("2k 1% 50ppm 1W 1\n\n{line}") fails BadLine(bad)
+    and bad == BadLine { line_number: 3, problem }
+}
+
+test "damaged input is read or refused, and never panics" (position: u8, byte: u8) {
+  var input = copy "4k7 0.1% 25ppm 1/4W x12 # film\nR22 5% 0ppm 3".bytes
+  input[Int(position) % input.size] = byte
+  _ = parse(input.utf8_lossy()) catch BadLine(_) { return }
+}
