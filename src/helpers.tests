@@ -1,0 +1,27 @@
+// Short ways for tests to write parts and networks.
+import ./network { Join, Network }
+import ./stock { Part }
+
+// Takes a line of a stock list without its count.
+pub fn part(line: Str) -> Part { stock.parse("{line} 1").bins[0].part }
+
+pub fn one(line: Str) -> Network { :part(part(line)) }
+pub fn ideal(ohms: Str) -> Network { one("{ohms} 0% 0ppm") }
+pub fn series(a: Network, b: Network) -> Network { :joined(:series, a, b) }
+pub fn parallel(a: Network, b: Network) -> Network { :joined(:parallel, a, b) }
+
+// Returns every way to bracket and join `size` parts, each of which may be any of `parts`.
+pub fn every_network(parts: [Part], size: Int) -> List<Network> {
+  if size == 1 { return parts.map(part => Network.part(part)) }
+  var networks = List<Network>()
+  for first_size in 1..size {
+    seconds = every_network(parts, size - first_size)
+    for first in every_network(parts, first_size) {
+      for second in seconds {
+        for join in Join.all { networks.push(:joined(join, first, second)) }
+      }
+    }
+  }
+
+  networks
+}
