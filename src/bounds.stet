@@ -1,0 +1,80 @@
+// The exact worst-case extremes of a part, a network and a divider.
+import ./fraction { Fraction, Positive }
+import ./network { Circuit, Join, Network }
+import ./stock { Part }
+
+// The temperature at which a part is within its tolerance, before any drift.
+pub const reference_celsius = 25
+
+pub type Celsius = Int where -273 <= it <= 1000
+pub data Temperatures { coldest: Celsius, hottest: Celsius } where coldest <= hottest
+
+pub data Bounds { low: Positive, high: Positive }
+
+// Returns the share of its value by which `part` may drift at these temperatures.
+fn worst_drift(part: Part, temperatures: Temperatures) -> Fraction {
+  degrees = max(reference_celsius - temperatures.coldest, temperatures.hottest - reference_celsius)
+  part.drift.times(Fraction(degrees))
+}
+
+// Returns false if the part could drift to zero ohms, which means that its figures are wrong.
+pub fn has_bounds(part: Part, temperatures: Temperatures) -> Bool {
+  worst_drift(part, temperatures).is_below(Fraction(1))
+}
+
+// Drift acts on the value that the part really has, so it compounds with the tolerance.
+pub fn of_part(part: Part, temperatures: Temperatures) -> Bounds {
+  require has_bounds(part, temperatures)
+
+  one = Fraction(1)
+  drift = worst_drift(part, temperatures)
+  Bounds {
+    low: part.ohms.times(one.minus(part.tolerance)).times(one.minus(drift)),
+    high: part.ohms.times(one.plus(part.tolerance)).times(one.plus(drift)),
+  }
+}
+
+pub fn combine(join: Join, a: Positive, b: Positive) -> Positive {
+  match join {
+    :series => a.plus(b)
+    :parallel => a.reciprocal().plus(b.reciprocal()).reciprocal()
+  }
+}
+
+// Raising any part raises the network, so its extremes are where all of its parts are at theirs.
+pub fn of_network(network: Network, temperatures: Temperatures) -> Bounds {
+  match network {
+    :part(part) => of_part(part, temperatures)
+    :joined(join, first, second) => {
+      a = of_network(first, temperatures)
+      b = of_network(second, temperatures)
+      Bounds { low: combine(join, a.low, b.low), high: combine(join, a.high, b.high) }
+    }
+  }
+}
+
+// Returns the share of the input voltage that's across `bottom`.
+pub fn ratio(top: Positive, bottom: Positive) -> Positive {
+  Fraction(1).plus(top.over(bottom)).reciprocal()
+}
+
+// Bounds a resistor's ohms, or a divider's ratio, which is lowest when its top is highest.
+pub fn of_circuit(circuit: Circuit, temperatures: Temperatures) -> Bounds {
+  match circuit {
+    :resistor(network) => of_network(network, temperatures)
+    :divider(top, bottom) => {
+      above = of_network(top, temperatures)
+      below = of_network(bottom, temperatures)
+      Bounds { low: ratio(above.high, below.low), high: ratio(above.low, below.high) }
+    }
+  }
+}
+
+// Returns the larger distance from `target` to an extreme, as a share of `target`.
+pub fn Bounds.error_from(self, target: Positive) -> Fraction {
+  fraction.larger(target.minus(@low), @high.minus(target)).over(target)
+}
+
+pub fn Bounds.is_inside(self, low: Fraction, high: Fraction) -> Bool {
+  low.is_at_most(@low) and @high.is_at_most(high)
+}
