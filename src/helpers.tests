@@ -1,5 +1,8 @@
 // Short ways for tests to write parts and networks.
+import ./bounds { Temperatures }
+import ./fraction { Fraction }
 import ./network { Join, Network }
+import ./request { Request, Target }
 import ./stock { Part }
 
 // Takes a line of a stock list without its count.
@@ -9,6 +12,16 @@ pub fn one(line: Str) -> Network { :part(part(line)) }
 pub fn ideal(ohms: Str) -> Network { one("{ohms} 0% 0ppm") }
 pub fn series(a: Network, b: Network) -> Network { :joined(:series, a, b) }
 pub fn parallel(a: Network, b: Network) -> Network { :joined(:parallel, a, b) }
+
+// Asks for `target` within 1%, at 25 °C and with no load.
+pub fn request_for(target: Target) -> Request {
+  Request {
+    target,
+    within: Fraction(1, 100),
+    temperatures: Temperatures { coldest: 25, hottest: 25 },
+    load: none,
+  }
+}
 
 // Returns every way to bracket and join `size` parts, each of which may be any of `parts`.
 pub fn every_network(parts: [Part], size: Int) -> List<Network> {

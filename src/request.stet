@@ -1,0 +1,83 @@
+// What the designer asks for, and the rules that a circuit is judged by.
+import ./bounds { Bounds, Temperatures }
+import ./fraction { Fraction, Positive }
+import ./network { Circuit }
+import ./power { Heat, Load }
+import ./stock { Stock }
+
+pub const max_parts = 4
+
+pub type PartCount = Int where 1 <= it <= max_parts
+
+pub type Target =
+  | resistance(ohms: Positive)
+  | ratio(share: Positive, total: Bounds?)  // `total` limits the resistance of the whole divider.
+
+pub data Request {
+  target: Target,
+  within: Fraction,  // The error that's allowed, as a share of the target.
+  temperatures: Temperatures,
+  load: Load?,
+}
+
+pub fn Target.value(self) -> Positive {
+  match self {
+    :resistance(ohms) => ohms
+    :ratio(share, _) => share
+  }
+}
+
+pub fn Target.fewest_parts(self) -> PartCount {
+  match self {
+    :resistance(_) => 1
+    :ratio(_, _) => 2
+  }
+}
+
+// Returns the lowest and highest values that are within `error` of the target.
+pub fn Target.window(self, error: Fraction) -> (Fraction, Fraction) {
+  slack = @value().times(error)
+  (@value().minus(slack), @value().plus(slack))
+}
+
+pub fn Request.bounds_of(self, circuit: Circuit) -> Bounds {
+  bounds.of_circuit(circuit, @temperatures)
+}
+
+// Returns the guaranteed worst-case error, as a share of the target.
+pub fn Request.error_of(self, circuit: Circuit) -> Fraction {
+  @bounds_of(circuit).error_from(@target.value())
+}
+
+pub fn Request.is_met_by(self, circuit: Circuit) -> Bool {
+  (low, high) = @target.window(@within)
+  @bounds_of(circuit).is_inside(low, high)
+}
+
+// Bounds the resistance between the circuit's two ends.
+pub fn Request.total_of(self, circuit: Circuit) -> Bounds {
+  bounds.of_network(circuit.whole(), @temperatures)
+}
+
+// Returns each part's worst case, or nothing if there's no load.
+pub fn Request.heat_of(self, circuit: Circuit) -> List<Heat> {
+  load = @load else return []
+  power.worst_heat(circuit.whole(), load, @temperatures)
+}
+
+fn is_in_stock(circuit: Circuit, stock: Stock) -> Bool {
+  parts = circuit.parts()
+  parts.all(part => parts.count(other => other == part) <= stock.count_of(part))
+}
+
+fn Request.has_allowed_total(self, circuit: Circuit) -> Bool {
+  :ratio(_, some(limits)) = @target else return true
+  @total_of(circuit).is_inside(limits.low, limits.high)
+}
+
+// Returns true if `circuit` may be suggested, whether or not it meets the target.
+pub fn Request.allows(self, circuit: Circuit, stock: Stock) -> Bool {
+  is_in_stock(circuit, stock)
+    and @has_allowed_total(circuit)
+    and @heat_of(circuit).all(heat => heat.is_within_rating())
+}
