@@ -1,0 +1,149 @@
+// Every single part or pair of parts that a stock can make, indexed so that the search can rule out
+// thousands of them with one test.
+import ./bounds { Temperatures }
+import ./estimate { Span, Supply, is_clearly_above }
+import ./network { Join, Network }
+import ./stock { Stock }
+
+// A part from the stock's bin number `bin`. One with no rating has an infinite one here.
+pub data Piece { bin: Size, span: Span, rating: F64 }
+
+// In a pair, the first piece's bin is never after the second's.
+pub type Block = single(Piece) | pair(Join, Piece, Piece)
+
+// What a block offers, or the best of what any block in a group does. `safe_amps` is the most
+// current that it can carry when its parts are at their lowest values.
+pub data Prospect { span: Span, safe_amps: F64 }
+
+// The blocks are sorted by their low ends, and form a binary tree by halving. The prospect of a
+// range of two or more is kept at the index where that range is split.
+pub type Catalog { pub readonly blocks: List<Block>, prospects: List<Prospect> }
+
+pub fn Block.span(self) -> Span {
+  match self {
+    :single(piece) => piece.span
+    :pair(join, first, second) => first.span.joined(join, second.span)
+  }
+}
+
+pub fn Block.network(self, stock: Stock) -> Network {
+  match self {
+    :single(piece) => :part(stock.bins[piece.bin].part)
+    :pair(join, first, second) =>
+      :joined(join, :part(stock.bins[first.bin].part), :part(stock.bins[second.bin].part))
+  }
+}
+
+pub fn Block.count_from(self, bin: Size) -> Int {
+  match self {
+    :single(piece) => Int(piece.bin == bin)
+    :pair(_, first, second) => Int(first.bin == bin) + Int(second.bin == bin)
+  }
+}
+
+// Returns the bins of its first and last pieces.
+pub fn Block.bins(self) -> (Size, Size) {
+  match self {
+    :single(piece) => (piece.bin, piece.bin)
+    :pair(_, first, second) => (first.bin, second.bin)
+  }
+}
+
+fn Piece.overheats(self, supply: Supply) -> Bool {
+  is_clearly_above(supply.most_watts(@span), @rating)
+}
+
+pub fn Block.overheats(self, supply: Supply) -> Bool {
+  match self {
+    :single(piece) => piece.overheats(supply)
+    :pair(join, first, second) => first.overheats(supply.shared_with(join, second.span))
+      or second.overheats(supply.shared_with(join, first.span))
+  }
+}
+
+fn Piece.safe_amps(self) -> F64 { (@rating / @span.low).sqrt() }
+fn Piece.safe_volts(self) -> F64 { (@rating * @span.low).sqrt() }
+
+fn Block.prospect(self) -> Prospect {
+  span = @span()
+  safe_amps = match self {
+    :single(piece) => piece.safe_amps()
+    :pair(:series, first, second) => min(first.safe_amps(), second.safe_amps())
+    :pair(:parallel, first, second) => min(first.safe_volts(), second.safe_volts()) / span.low
+  }
+
+  Prospect { span, safe_amps }
+}
+
+// Returns true only if every block that this stands for overheats.
+pub fn Prospect.overheats(self, supply: Supply) -> Bool {
+  is_clearly_above(supply.amps_through(@span.low), @safe_amps)
+}
+
+fn pieces(stock: Stock, temperatures: Temperatures) -> List<Piece> {
+  List.filled_by(stock.bins.size, bin => {
+    part = stock.bins[bin].part
+    rating = part.rating.map(watts => watts.to_float()) else F64.infinity()
+    Piece { bin, span: Span.of(bounds.of_part(part, temperatures)), rating }
+  })
+}
+
+pub fn Catalog.of_singles(stock: Stock, temperatures: Temperatures) -> Catalog {
+  Catalog.of(pieces(stock, temperatures).map(piece => Block.single(piece)))
+}
+
+pub fn Catalog.of_pairs(stock: Stock, temperatures: Temperatures) -> Catalog {
+  all = pieces(stock, temperatures)
+  var blocks = List<Block>()
+  for bin, first in all {
+    for second in all[bin..] {
+      for join in Join.all { blocks.push(:pair(join, first, second)) }
+    }
+  }
+
+  Catalog.of(blocks)
+}
+
+fn Catalog.of(take blocks: List<Block>) -> Catalog {
+  blocks.sort_by(block => block.span().low)
+  var catalog = Catalog { prospects: blocks.map(block => block.prospect()), blocks }
+  if catalog.blocks.size > 0 { _ = catalog.summarize(0, catalog.blocks.size) }
+  catalog
+}
+
+// Records the prospects of a range and of all the ranges below it, and returns the first of those.
+fn Catalog.summarize(edit self, start: Int, end: Int) -> Prospect {
+  if end - start == 1 { return @blocks[start].prospect() }
+  middle = (start + end) / 2
+  (left, right) = (@summarize(start, middle), @summarize(middle, end))
+  @prospects[middle] = Prospect {
+    span: left.span.intersection(right.span),
+    safe_amps: max(left.safe_amps, right.safe_amps),
+  }
+
+  @prospects[middle]
+}
+
+// Returns the blocks whose prospects pass `may_fit`. If that refuses a prospect, it has to refuse
+// any with a wider span or fewer safe amps too.
+pub fn Catalog.matching(self, may_fit: fn(Prospect) -> Bool) -> List<Block> {
+  var found = List<Block>()
+  if @blocks.size > 0 { @collect(0, @blocks.size, edit found, may_fit) }
+  found
+}
+
+fn Catalog.collect(
+  self,
+  start: Int,
+  end: Int,
+  edit found: List<Block>,
+  may_fit: fn(Prospect) -> Bool,
+) {
+  middle = (start + end) / 2
+  if end - start == 1 {
+    if may_fit(@blocks[start].prospect()) { found.push(@blocks[start]) }
+  } else if may_fit(@prospects[middle]) {
+    @collect(start, middle, edit found, may_fit)
+    @collect(middle, end, edit found, may_fit)
+  }
+}
