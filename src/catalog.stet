@@ -26,6 +26,10 @@ pub fn Block.span(self) -> Span {
   }
 }
 
+pub fn Block.join(self) -> Join? {
+  if self is :pair(join, _, _) { join } else { none }
+}
+
 pub fn Block.network(self, stock: Stock) -> Network {
   match self {
     :single(piece) => :part(stock.bins[piece.bin].part)

@@ -1,0 +1,145 @@
+// Finds the best circuits of each size. For every frame, it asks the catalog for the cores that
+// could beat the shortlist's cutoff, so n kinds of part take about n² log n steps and not n⁴.
+import ./catalog { Block, Catalog, Prospect }
+import ./estimate { Span, Supply }
+import ./frame { Frame, Layer, Link }
+import ./network { Join }
+import ./request { PartCount, Request }
+import ./shortlist { Length, Shortlist, Suggestion }
+import ./stock { Stock }
+
+// Exact arithmetic is slow, so candidates wait until there are this many. The most promising is
+// then judged first, which usually brings the cutoff below most of the others.
+const batch_size = 1024
+
+pub data Findings {
+  best: List<Suggestion>,
+  best_of_each_size: List<Suggestion>,  // The smallest comes first. A size may be missing.
+}
+
+data Catalogs { singles: Catalog, pairs: Catalog }
+data Candidate { frame: Frame, core: Block, value: Span }
+
+// The search for circuits of one size.
+type Search {
+  shortlist: Shortlist,
+  window: Span,  // Holds the value of any circuit that could still get on the shortlist.
+  total: Span,
+  load: Supply?,
+  frame: Frame = Frame {},
+  waiting: List<Candidate> = [],
+}
+
+fn Search.new(take shortlist: Shortlist) -> Search {
+  total = if shortlist.request.target is :ratio(_, some(limits)) {
+    Span.of(limits)
+  } else {
+    Span.unlimited()
+  }
+
+  Search {
+    window: Span.unlimited(),
+    total,
+    load: shortlist.request.load.map(load => Supply.of(load)),
+    shortlist,
+  }
+}
+
+fn Search.run(edit self, catalogs: Catalogs, size: PartCount) {
+  match @shortlist.request.target {
+    :resistance(_) => @fill(catalogs, size)
+    :ratio(_, _) => {
+      for single in catalogs.singles.blocks {
+        if size >= 2 { @fill_inside(:top_leg, single, catalogs, size - 1) }
+        if size >= 3 { @fill_inside(:bottom_leg, single, catalogs, size - 1) }
+      }
+
+      if size == 4 {
+        for pair in catalogs.pairs.blocks { @fill_inside(:top_leg, pair, catalogs, 2) }
+      }
+    }
+  }
+
+  @judge_waiting()
+}
+
+// Tries every network of `size` parts inside the current frame.
+fn Search.fill(edit self, catalogs: Catalogs, size: Int) {
+  if size <= 2 {
+    return @try_cores(if size == 1 { catalogs.singles } else { catalogs.pairs })
+  }
+
+  for join in Join.all {
+    for single in catalogs.singles.blocks {
+      if @frame.is_in_order(single, join) {
+        @fill_inside(:joined(join), single, catalogs, size - 1)
+      }
+    }
+
+    if size == 4 {
+      for pair in catalogs.pairs.blocks {
+        if pair.join() != join { @fill_inside(:joined(join), pair, catalogs, 2) }
+      }
+    }
+  }
+}
+
+fn Search.fill_inside(edit self, link: Link, block: Block, catalogs: Catalogs, size: Int) {
+  if not @frame.has_stock_for(block, @shortlist.stock) { return }
+  @frame.layers.push(Layer { link, block })
+  @fill(catalogs, size)
+  _ = @frame.layers.pop()
+}
+
+fn Search.try_cores(edit self, cores: Catalog) {
+  for core in cores.matching(prospect => @may_fit(prospect)) {
+    if not @frame.is_in_order(core, core.join()) or not @can_build_with(core) { continue }
+    @waiting.push(Candidate { frame: @frame, core, value: @frame.value(core.span()) })
+    if @waiting.size == batch_size { @judge_waiting() }
+  }
+}
+
+fn Search.may_fit(self, core: Prospect) -> Bool {
+  if not @frame.value(core.span).may_be_inside(@window) { return false }
+  if not @frame.total(core.span).may_be_inside(@total) { return false }
+  load = @load else return true
+  @frame.supply_to(core.span, load) is some(supply) and not core.overheats(supply)
+}
+
+fn Search.can_build_with(self, core: Block) -> Bool {
+  if not @frame.has_stock_for(core, @shortlist.stock) { return false }
+  load = @load else return true
+  @frame.supply_to(core.span(), load) is some(supply) and not core.overheats(supply)
+}
+
+fn Search.judge_waiting(edit self) {
+  target = @shortlist.request.target.value().to_float()
+  var batch = replace(edit @waiting, [])
+  batch.sort_by(candidate => max(target - candidate.value.low, candidate.value.high - target))
+  for candidate in batch {
+    if not candidate.value.may_be_inside(@window) { continue }
+    @shortlist.offer(candidate.frame.circuit(candidate.core, @shortlist.stock))
+    if @shortlist.cutoff() is some(error) {
+      (low, high) = @shortlist.request.target.window(error)
+      @window = Span { low: low.to_float(), high: high.to_float() }
+    }
+  }
+}
+
+// Finds the best `length` circuits of at most `max_size` parts.
+pub fn find(stock: Stock, request: Request, max_size: PartCount, length: Length) -> Findings {
+  catalogs = Catalogs {
+    singles: Catalog.of_singles(stock, request.temperatures),
+    pairs: Catalog.of_pairs(stock, request.temperatures),
+  }
+
+  var overall = Shortlist(stock, request, length), best_of_each_size = List<Suggestion>()
+  for size in 1..=max_size {
+    var search = Search(Shortlist(stock, request, length))
+    search.run(catalogs, size)
+    for suggestion in search.shortlist.best { overall.offer(suggestion.circuit) }
+    if search.shortlist.best.first() is some(best) { best_of_each_size.push(best) }
+  }
+
+  Findings { best: overall.best, best_of_each_size }
+}
