@@ -27,13 +27,6 @@ pub fn Target.value(self) -> Positive {
   }
 }
 
-pub fn Target.fewest_parts(self) -> PartCount {
-  match self {
-    :resistance(_) => 1
-    :ratio(_, _) => 2
-  }
-}
-
 // Returns the lowest and highest values that are within `error` of the target.
 pub fn Target.window(self, error: Fraction) -> (Fraction, Fraction) {
   slack = @value().times(error)

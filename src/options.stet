@@ -1,0 +1,94 @@
+// Reads the command line's values into a request.
+import cli
+import ./bounds { Bounds, Celsius, Temperatures }
+import ./fraction { Fraction, Positive }
+import ./power { Load }
+import ./request { PartCount, Request, Target }
+import ./shortlist { Length }
+import ./units
+
+// Finds the series and parallel networks of your stocked resistors that come closest to a
+// resistance or a divider ratio, ranked by their worst-case error.
+pub data Options {
+  stock: cli.FileOrDash,  // the stock list, with lines such as "4k7 1% 100ppm 250mW x12"
+  ohms: Text?,  // the resistance to aim for, such as 3k14
+  ratio: Text?,  // or the divider's output over its input, such as 0.66 or 3.3/5
+  total: Text?,  // the range of a divider's total resistance, such as 10k..100k
+  within: Text = "2%",  // the error that still meets the target
+  temp: Text = "0..70",  // the parts' temperature in °C, or its range
+  load: Text?,  // the voltage across it all or the current through it, such as 12V or 20mA
+  parts: PartCount = 4,  // the most parts to use
+  top: Length = 5,  // how many networks to draw
+}
+
+pub Options is cli.Cli {
+  stock as "STOCK",
+  ohms as "--ohms OHMS",
+  ratio as "--ratio RATIO",
+  total as "--total LOW..HIGH",
+  within as "--within PERCENT",
+  temp as "--temp LOW..HIGH",
+  load as "--load LOAD"
+}
+
+pub table Mistake | message: LogLine {
+  target          | "give either --ohms or --ratio"
+  ohms            | "--ohms has to be a resistance above zero, such as 470 or 3k14"
+  ratio           | "--ratio has to be between 0 and 1, such as 0.66 or 3.3/5"
+  total           | "--total has to be a range of resistances above zero, such as 10k..100k"
+  stray_total     | "--total only goes with --ratio"
+  within          | "--within has to be a percentage, such as 0.5%"
+  temp            | "--temp has to be whole degrees from -273 to 1000, such as 25 or -40..85"
+  load            | "--load has to be a voltage or a current above zero, such as 12V or 20mA"
+  parts           | "a divider needs --parts to be at least 2"
+}
+
+fn parse_resistance(text: Str) -> Positive? { Positive.of(try units.parse_ohms(text)) }
+
+fn parse_ratio(text: Str) -> Positive? {
+  share = try units.parse_number(text)
+  if share.is_below(Fraction(1)) { Positive.of(share) } else { none }
+}
+
+fn parse_total(text: Str) -> Bounds? {
+  (low, high) = text.cut_text("..")
+  total = Bounds { low: try parse_resistance(low), high: try parse_resistance(try high) }
+  if total.low.is_at_most(total.high) { total } else { none }
+}
+
+fn parse_temperatures(text: Str) -> Temperatures? {
+  (low, high) = text.cut_text("..")
+  coldest = try Celsius.of(try low.to_int())
+  hottest = try Celsius.of(try (high else low).to_int())
+  if coldest <= hottest { Temperatures { coldest, hottest } } else { none }
+}
+
+fn parse_load(text: Str) -> Load? {
+  if units.parse_quantity(text, "V") is some(volts) { return Load.volts(try Positive.of(volts)) }
+  Load.amps(try Positive.of(try units.parse_quantity(text, "A")))
+}
+
+fn Options.target(self) -> Target {
+  match (@ohms, @ratio) {
+    (some(text), none) => {
+      if @total is not none { fail Mistake.stray_total }
+      :resistance(parse_resistance(text) else fail Mistake.ohms)
+    }
+    (none, some(text)) => {
+      if @parts < 2 { fail Mistake.parts }
+      share = parse_ratio(text) else fail Mistake.ratio
+      total = @total else return :ratio(share, none)
+      :ratio(share, parse_total(total) else fail Mistake.total)
+    }
+    (none, none) | (some(_), some(_)) => fail Mistake.target
+  }
+}
+
+pub fn Options.request(self) -> Request {
+  Request {
+    target: @target(),
+    within: units.parse_percent(@within) else fail Mistake.within,
+    temperatures: parse_temperatures(@temp) else fail Mistake.temp,
+    load: if @load is some(text) { parse_load(text) else fail Mistake.load } else { none },
+  }
+}

@@ -1,0 +1,107 @@
+// Words the findings for a terminal.
+import unicode
+import ./diagram
+import ./fraction { Fraction }
+import ./network { Circuit }
+import ./power { Heat }
+import ./request { Request, Target }
+import ./search { Findings }
+import ./shortlist { Suggestion }
+import ./stock { Stock }
+import ./units { Precision }
+
+fn ohms(value: Fraction, precision: Precision) -> Text { units.quantity(value, "Ω", precision) }
+
+// Writes a value of the same kind as the target's.
+fn amount(target: Target, value: Fraction, precision: Precision) -> Text {
+  match target {
+    :resistance(_) => ohms(value, precision)
+    :ratio(_, _) => units.decimal(value, precision)
+  }
+}
+
+fn error_text(error: Fraction) -> Text { "±{units.percent(error, :upper_bound)}" }
+fn size_text(circuit: Circuit) -> Text { circuit.parts().size.with_noun("part", "parts") }
+
+fn verdict(circuit: Circuit, request: Request) -> Str {
+  if request.is_met_by(circuit) { "meets" } else { "misses" }
+}
+
+fn heading(request: Request) -> Text {
+  value = amount(request.target, request.target.value(), :nearest)
+  target = match request.target {
+    :resistance(_) => value
+    :ratio(_, none) => "a ratio of {value}"
+    :ratio(_, some(total)) =>
+      "a ratio of {value}, totaling {ohms(total.low, :nearest)} to {ohms(total.high, :nearest)},"
+  }
+
+  load = match request.load {
+    some(:volts(volts)) => "{units.quantity(volts, "V", :nearest)} across it"
+    some(:amps(amps)) => "{units.quantity(amps, "A", :nearest)} through it"
+    none => "none given, so power ratings aren't checked"
+  }
+
+  within = units.percent(request.within, :nearest)
+  temperatures = "{request.temperatures.coldest} to {request.temperatures.hottest} °C"
+  "Target: {target} within {within}, from {temperatures}\nLoad: {load}\n"
+}
+
+fn heat_text(heat: Heat, stock: Stock) -> Text {
+  taken = "{stock.name(heat.part)} takes up to {units.quantity(heat.watts, "W", :upper_bound)}"
+  rating = heat.part.rating else return "{taken}, and has no stated rating"
+  "{taken} of its {units.quantity(rating, "W", :nearest)}"
+}
+
+fn entry(rank: Int, suggestion: Suggestion, stock: Stock, request: Request) -> Text {
+  circuit = suggestion.circuit
+  extremes = request.bounds_of(circuit)
+  low = amount(request.target, extremes.low, :lower_bound)
+  high = amount(request.target, extremes.high, :upper_bound)
+  var lines = diagram.draw(circuit, stock)
+  if circuit is :divider(_, _) {
+    total = request.total_of(circuit)
+    lines.push("{ohms(total.low, :lower_bound)} to {ohms(total.high, :upper_bound)} in total")
+  }
+
+  for heat in request.heat_of(circuit) { lines.push_unique(heat_text(heat, stock)) }
+  summary =
+    "{error_text(suggestion.error)}, {verdict(circuit, request)} the target: {low} to {high}"
+  "{rank}. {summary}\n{indented(lines)}"
+}
+
+fn indented(lines: [Text]) -> Text { lines.map(line => "   {line}\n").join("") }
+
+fn table_of_sizes(best_of_each_size: [Suggestion], stock: Stock, request: Request) -> Text {
+  rows: List<List<Text>> = best_of_each_size.map(best => [
+    size_text(best.circuit),
+    error_text(best.error),
+    "{verdict(best.circuit, request)}",
+    diagram.formula(best.circuit, stock),
+  ])
+  lines = unicode.format_table(rows, []).lines().map(line => "{line}")
+  "The best of each size:\n{indented(lines)}"
+}
+
+pub fn meets_target(findings: Findings, request: Request) -> Bool {
+  findings.best.any(suggestion => request.is_met_by(suggestion.circuit))
+}
+
+pub fn write(findings: Findings, stock: Stock, request: Request) -> Text {
+  var sections: List<Text> = [heading(request)]
+  if findings.best.is_empty() {
+    sections.push("Nothing can be built from this stock within its counts and these limits.\n")
+    return sections.join("\n")
+  }
+
+  if not meets_target(findings, request) {
+    sections.push("Nothing meets the target. These come closest.\n")
+  }
+
+  for index, suggestion in findings.best {
+    sections.push(entry(index + 1, suggestion, stock, request))
+  }
+
+  sections.push(table_of_sizes(findings.best_of_each_size, stock, request))
+  sections.join("\n")
+}
