@@ -32,6 +32,9 @@ test "a resistance" with scenarios {
            1 part   ±102.909%  misses  1k 1%
            2 parts  ±1.4545%   meets   1k 1% || 1k 1%
 
+        A tighter part, or another part?
+           From 1 part to 2: another part wins. Tightening one part instead doesn't beat it.
+
         """,
     }
   })
@@ -58,6 +61,22 @@ test "a divider that misses its target, with the stock on standard input" with s
 
         """,
     }
+  })
+}
+
+test "a tighter part, in stock or to buy" with scenarios {
+  with_tool(() => {
+    expect run_command("drawer --ohms 10k --temp 25 --parts 2").stdout.ends_with(
+      "From 1 part to 2: a tighter part from your stock wins, with ±0.1% against ±10.2%.\n"
+    )
+    input = "1k 1% 0ppm 1\n1k2 1% 0ppm 1\n2k2 5% 0ppm 1"
+    expect run_command("- --ohms 2k2 --parts 3", input: input).stdout.ends_with("""
+      A tighter part, or another part?
+         From 1 part to 2: a tighter part wins, with ±0.5% against ±1%.
+            Replace one 2.2k 5% with a 0.5% part: 2.2k 0.5%
+         From 2 parts to 3: a tighter part from your stock wins, with ±1% against ±15.4643%.
+
+      """)
   })
 }
 

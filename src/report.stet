@@ -1,5 +1,6 @@
 // Words the findings for a terminal.
 import unicode
+import ./advice
 import ./diagram
 import ./fraction { Fraction }
 import ./network { Circuit }
@@ -83,6 +84,40 @@ fn table_of_sizes(best_of_each_size: [Suggestion], stock: Stock, request: Reques
   "The best of each size:\n{indented(lines)}"
 }
 
+fn comparison(
+  smaller: Suggestion,
+  larger: Suggestion,
+  stock: Stock,
+  request: Request,
+) -> List<Text> {
+  step = "From {size_text(smaller.circuit)} to {larger.circuit.parts().size}"
+  (before, after) = (error_text(smaller.error), error_text(larger.error))
+  match advice.compare(smaller, larger, request) {
+    :use_tighter_stock => [
+      "{step}: a tighter part from your stock wins, with {before} against {after}.",
+    ]
+    :keep_as_is => ["{step}: another part doesn't help."]
+    :add_part => ["{step}: another part wins. Tightening one part instead doesn't beat it."]
+    :buy_tighter(upgrade) => {
+      grade = units.percent(upgrade.tolerance, :as_given)
+      upgraded = diagram.formula(upgrade.circuit, stock)
+      [
+        "{step}: a tighter part wins, with {error_text(upgrade.error)} against {after}.",
+        "   Replace one {stock.name(upgrade.replaced)} with a {grade} part: {upgraded}",
+      ]
+    }
+  }
+}
+
+fn comparisons(best_of_each_size: [Suggestion], stock: Stock, request: Request) -> Text {
+  var lines = List<Text>()
+  for i in 1..best_of_each_size.size {
+    lines.append(comparison(best_of_each_size[i - 1], best_of_each_size[i], stock, request))
+  }
+
+  "A tighter part, or another part?\n{indented(lines)}"
+}
+
 pub fn meets_target(findings: Findings, request: Request) -> Bool {
   findings.best.any(suggestion => request.is_met_by(suggestion.circuit))
 }
@@ -102,6 +137,8 @@ pub fn write(findings: Findings, stock: Stock, request: Request) -> Text {
     sections.push(entry(index + 1, suggestion, stock, request))
   }
 
-  sections.push(table_of_sizes(findings.best_of_each_size, stock, request))
+  by_size = findings.best_of_each_size
+  sections.push(table_of_sizes(by_size, stock, request))
+  if by_size.size > 1 { sections.push(comparisons(by_size, stock, request)) }
   sections.join("\n")
 }

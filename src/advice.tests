@@ -1,0 +1,52 @@
+import ./helpers { ideal, one, parallel, part, request_for, series }
+import ./bounds
+
+fn advice_for(request: Request, smaller: Circuit, larger: Circuit) -> Advice {
+  compare(
+    Suggestion { circuit: smaller, error: request.error_of(smaller) },
+    Suggestion { circuit: larger, error: request.error_of(larger) },
+    request,
+  )
+}
+
+fn advice_for_1k(smaller: Network, larger: Network) -> Advice {
+  advice_for(request_for(:resistance(Fraction(1000))), :resistor(smaller), :resistor(larger))
+}
+
+fn two_halves(tolerance: Str) -> Network {
+  series(one("500 {tolerance} 0ppm"), one("500 {tolerance} 0ppm"))
+}
+
+test "a tighter part in stock beats two looser ones" {
+  expect advice_for_1k(one("1k 0.1% 0ppm"), two_halves("1%")) == :use_tighter_stock
+}
+
+test "another part that only ties, or is as tight but further off, is no reason to change" {
+  expect advice_for_1k(one("1k 1% 0ppm"), two_halves("1%")) == :keep_as_is
+  expect advice_for_1k(one("1k 1% 0ppm"), series(one("1k 1% 0ppm"), ideal("1"))) == :keep_as_is
+  expect advice_for_1k(ideal("990"), two_halves("1%")) == :keep_as_is
+}
+
+test "the part to buy is the loosest that wins outright" {
+  (rival, needed) = each(("1%", "0.5%"), ("1.01%", "1%"), ("0.02%", "0.01%"))
+  expect advice_for_1k(one("1k 5% 0ppm 1W"), two_halves(rival)) is :buy_tighter(upgrade)
+    and upgrade.circuit == :resistor(one("1k {needed} 0ppm 1W"))
+}
+
+test "a tighter part can't mend a wrong value, or drift" {
+  expect advice_for_1k(one("1k1 5% 0ppm"), two_halves("5%")) == :add_part
+  hot = bounds.Temperatures { coldest: 25, hottest: 125 }
+  request = Request { ..request_for(:resistance(Fraction(1000))), temperatures: hot }
+  expect advice_for(request, :resistor(one("1k 5% 200ppm")), :resistor(two_halves("1%")))
+    == :add_part
+}
+
+test "the upgrade goes to the part that matters most, in either leg of a divider" {
+  (small, large) = (one("100 5% 0ppm"), one("900 5% 0ppm"))
+  rival = Circuit.divider(ideal("1k"), series(two_halves("3%"), parallel(ideal("1m"), ideal("1m"))))
+  request = request_for(:ratio(Fraction(1, 2), none))
+  expect advice_for(request, :divider(ideal("1k"), series(small, large)), rival)
+      is :buy_tighter(upgrade)
+    and upgrade.replaced == part("900 5% 0ppm")
+    and upgrade.circuit == :divider(ideal("1k"), series(small, one("900 2% 0ppm")))
+}
