@@ -1,6 +1,10 @@
 // The exact worst-case extremes of a part, a network and a divider.
+part proofs/bounds
+
 import ./fraction { Fraction, Positive }
 import ./network { Circuit, Join, Network }
+import ./physics { Built, Sample, divider_ratio, joined_ohms }
+import ./rational { Rational, whole }
 import ./stock { Part }
 
 // The temperature at which a part is within its tolerance, before any drift.
@@ -11,8 +15,26 @@ pub data Temperatures { coldest: Celsius, hottest: Celsius } where coldest <= ho
 
 pub data Bounds { low: Positive, high: Positive }
 
+pub spec fn Bounds.holds(self, value: Rational) -> Bool {
+  value.is_between(@low.value(), @high.value())
+}
+
 // Returns the share of its value by which `part` may drift at these temperatures.
 fn worst_drift(part: Part, temperatures: Temperatures) -> Fraction {
+  claim every sample: Sample {
+    if sample.is_of(part, temperatures) { sample.drift().is_within(result.value()) }
+  } by {
+    if sample.is_of(part, temperatures) {
+      drift_is_bounded(
+        sample,
+        part.drift.value(),
+        max(25 - temperatures.coldest, temperatures.hottest - 25),
+        temperatures.coldest,
+        temperatures.hottest,
+      )
+    }
+  }
+
   degrees = max(reference_celsius - temperatures.coldest, temperatures.hottest - reference_celsius)
   part.drift.times(Fraction(degrees))
 }
@@ -25,6 +47,13 @@ pub fn has_bounds(part: Part, temperatures: Temperatures) -> Bool {
 // Drift acts on the value that the part really has, so it compounds with the tolerance.
 pub fn of_part(part: Part, temperatures: Temperatures) -> Bounds {
   require has_bounds(part, temperatures)
+  claim every sample: Sample {
+    if sample.is_of(part, temperatures) { result.holds(sample.ohms()) }
+  } by {
+    if sample.is_of(part, temperatures) {
+      sample_is_bounded(sample, part.tolerance.value(), worst_drift(part, temperatures).value())
+    }
+  }
 
   one = Fraction(1)
   drift = worst_drift(part, temperatures)
@@ -35,6 +64,8 @@ pub fn of_part(part: Part, temperatures: Temperatures) -> Bounds {
 }
 
 pub fn combine(join: Join, a: Positive, b: Positive) -> Positive {
+  claim result.value().equals(joined_ohms(join, a.value(), b.value()))
+
   match join {
     :series => a.plus(b)
     :parallel => a.reciprocal().plus(b.reciprocal()).reciprocal()
@@ -43,29 +74,57 @@ pub fn combine(join: Join, a: Positive, b: Positive) -> Positive {
 
 // Raising any part raises the network, so its extremes are where all of its parts are at theirs.
 pub fn of_network(network: Network, temperatures: Temperatures) -> Bounds {
+  claim every built: Built {
+    if built.is_of(network, temperatures) { result.holds(built.ohms()) }
+  }
+
   match network {
     :part(part) => of_part(part, temperatures)
     :joined(join, first, second) => {
       a = of_network(first, temperatures)
       b = of_network(second, temperatures)
-      Bounds { low: combine(join, a.low, b.low), high: combine(join, a.high, b.high) }
+      both = Bounds { low: combine(join, a.low, b.low), high: combine(join, a.high, b.high) }
+      prove every built: Built {
+        if built.is_of(network, temperatures) { both.holds(built.ohms()) }
+      } by {
+        if built.is_of(network, temperatures) and built is :joined(_, x, y) {
+          joined_is_bounded(join, x.ohms(), y.ohms(), a, b, both)
+        }
+      }
+
+      both
     }
   }
 }
 
 // Returns the share of the input voltage that's across `bottom`.
 pub fn ratio(top: Positive, bottom: Positive) -> Positive {
+  claim result.value().equals(divider_ratio(top.value(), bottom.value()))
+
   Fraction(1).plus(top.over(bottom)).reciprocal()
 }
 
 // Bounds a resistor's ohms, or a divider's ratio, which is lowest when its top is highest.
 pub fn of_circuit(circuit: Circuit, temperatures: Temperatures) -> Bounds {
+  claim every built: Built {
+    if built.is_of(circuit.whole(), temperatures) { result.holds(built.value_as(circuit)) }
+  }
+
   match circuit {
     :resistor(network) => of_network(network, temperatures)
     :divider(top, bottom) => {
       above = of_network(top, temperatures)
       below = of_network(bottom, temperatures)
-      Bounds { low: ratio(above.high, below.low), high: ratio(above.low, below.high) }
+      both = Bounds { low: ratio(above.high, below.low), high: ratio(above.low, below.high) }
+      prove every built: Built {
+        if built.is_of(circuit.whole(), temperatures) { both.holds(built.value_as(circuit)) }
+      } by {
+        if built.is_of(circuit.whole(), temperatures) and built is :joined(_, x, y) {
+          ratio_is_bounded(x.ohms(), y.ohms(), above, below, both)
+        }
+      }
+
+      both
     }
   }
 }

@@ -1,0 +1,67 @@
+// What a network does once it's built from real parts, by Ohm's law. The claims about bounds and
+// power are measured against this, and no code runs on it.
+import ./bounds { Temperatures }
+import ./network { Circuit, Join, Network }
+import ./rational { Rational, whole }
+import ./stock { Part }
+
+// One resistor from a drawer, at some temperature.
+pub spec data Sample {
+  nominal: Rational,
+  deviation: Rational,    // The share by which it's off at 25 °C.
+  coefficient: Rational,  // The share by which it changes for each °C.
+  celsius: Rational,
+}
+
+pub spec fn Sample.drift(self) -> Rational { @coefficient.times(@celsius.minus(whole(25))) }
+
+pub spec fn Sample.ohms(self) -> Rational {
+  @nominal.times(whole(1).plus(@deviation)).times(whole(1).plus(@drift()))
+}
+
+pub spec fn Sample.is_of(self, part: Part, temperatures: Temperatures) -> Bool {
+  @nominal == part.ohms.value()
+    and @deviation.is_within(part.tolerance.value())
+    and @coefficient.is_within(part.drift.value())
+    and @celsius.is_between(whole(temperatures.coldest), whole(temperatures.hottest))
+}
+
+// Each resistor has its own deviation, coefficient and temperature.
+pub spec type Built = resistor(Sample) | joined(Join, Built, Built)
+
+pub spec fn Built.is_of(self, network: Network, temperatures: Temperatures) -> Bool {
+  match network {
+    :part(part) => self is :resistor(sample) and sample.is_of(part, temperatures)
+    :joined(join, first, second) => self is :joined(own_join, a, b)
+      and own_join == join
+      and a.is_of(first, temperatures)
+      and b.is_of(second, temperatures)
+  }
+}
+
+pub spec fn joined_ohms(join: Join, a: Rational, b: Rational) -> Rational {
+  match join {
+    :series => a.plus(b)
+    :parallel => a.times(b).over(a.plus(b))
+  }
+}
+
+pub spec fn Built.ohms(self) -> Rational {
+  match self {
+    :resistor(sample) => sample.ohms()
+    :joined(join, a, b) => joined_ohms(join, a.ohms(), b.ohms())
+  }
+}
+
+pub spec fn divider_ratio(top: Rational, bottom: Rational) -> Rational {
+  bottom.over(top.plus(bottom))
+}
+
+// What a meter would read: a divider's ratio, or else the resistance.
+pub spec fn Built.value_as(self, circuit: Circuit) -> Rational {
+  if circuit is :divider(_, _) and self is :joined(_, top, bottom) {
+    divider_ratio(top.ohms(), bottom.ohms())
+  } else {
+    @ohms()
+  }
+}
