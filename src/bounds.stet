@@ -134,6 +134,16 @@ pub fn Bounds.error_from(self, target: Positive) -> Fraction {
   fraction.larger(target.minus(@low), @high.minus(target)).over(target)
 }
 
+pub fn Bounds.closest_to(self, value: Fraction) -> Positive {
+  claim every x: Rational {
+    if @holds(x) {
+      result.value().is_between(x, value.value()) or result.value().is_between(value.value(), x)
+    }
+  }
+
+  if @high.is_below(value) { @high } else { fraction.larger(@low, value) }
+}
+
 pub fn Bounds.is_inside(self, low: Fraction, high: Fraction) -> Bool {
   low.is_at_most(@low) and @high.is_at_most(high)
 }

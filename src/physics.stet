@@ -2,25 +2,30 @@
 // power are measured against this, and no code runs on it.
 import ./bounds { Temperatures }
 import ./network { Circuit, Join, Network }
+import ./power { Load }
 import ./rational { Rational, whole }
 import ./stock { Part }
 
-// One resistor from a drawer, at some temperature.
+// One resistor from a drawer, at some temperature. Neither effect takes it down to zero ohms.
 pub spec data Sample {
-  nominal: Rational,
+  part: Part,
   deviation: Rational,    // The share by which it's off at 25 °C.
   coefficient: Rational,  // The share by which it changes for each °C.
   celsius: Rational,
 }
+  where whole(1).plus(deviation).is_positive(),
+    whole(1).plus(coefficient.times(celsius.minus(whole(25)))).is_positive()
 
 pub spec fn Sample.drift(self) -> Rational { @coefficient.times(@celsius.minus(whole(25))) }
 
 pub spec fn Sample.ohms(self) -> Rational {
-  @nominal.times(whole(1).plus(@deviation)).times(whole(1).plus(@drift()))
+  claim result.is_positive()
+
+  @part.ohms.value().times(whole(1).plus(@deviation)).times(whole(1).plus(@drift()))
 }
 
 pub spec fn Sample.is_of(self, part: Part, temperatures: Temperatures) -> Bool {
-  @nominal == part.ohms.value()
+  @part == part
     and @deviation.is_within(part.tolerance.value())
     and @coefficient.is_within(part.drift.value())
     and @celsius.is_between(whole(temperatures.coldest), whole(temperatures.hottest))
@@ -40,6 +45,9 @@ pub spec fn Built.is_of(self, network: Network, temperatures: Temperatures) -> B
 }
 
 pub spec fn joined_ohms(join: Join, a: Rational, b: Rational) -> Rational {
+  require a.is_positive(), b.is_positive()
+  claim result.is_positive()
+
   match join {
     :series => a.plus(b)
     :parallel => a.times(b).over(a.plus(b))
@@ -47,6 +55,8 @@ pub spec fn joined_ohms(join: Join, a: Rational, b: Rational) -> Rational {
 }
 
 pub spec fn Built.ohms(self) -> Rational {
+  claim result.is_positive()
+
   match self {
     :resistor(sample) => sample.ohms()
     :joined(join, a, b) => joined_ohms(join, a.ohms(), b.ohms())
@@ -54,6 +64,8 @@ pub spec fn Built.ohms(self) -> Rational {
 }
 
 pub spec fn divider_ratio(top: Rational, bottom: Rational) -> Rational {
+  require top.is_positive(), bottom.is_positive()
+
   bottom.over(top.plus(bottom))
 }
 
@@ -63,5 +75,35 @@ pub spec fn Built.value_as(self, circuit: Circuit) -> Rational {
     divider_ratio(top.ohms(), bottom.ohms())
   } else {
     @ohms()
+  }
+}
+
+// Returns how much of `amps` flows through a branch of `own` ohms that's joined to `other`.
+pub spec fn branch_amps(join: Join, amps: Rational, own: Rational, other: Rational) -> Rational {
+  require own.is_positive(), other.is_positive()
+
+  match join {
+    :series => amps
+    :parallel => amps.times(other.over(own.plus(other)))
+  }
+}
+
+pub spec fn watts(amps: Rational, ohms: Rational) -> Rational { amps.times(amps).times(ohms) }
+
+pub spec data Draw { part: Part, watts: Rational }
+
+// The power that each resistor takes, from left to right, when `amps` flow through the whole.
+pub spec fn Built.draws(self, amps: Rational) -> [Draw] {
+  match self {
+    :resistor(sample) => [Draw { part: sample.part, watts: watts(amps, sample.ohms()) }]
+    :joined(join, a, b) => a.draws(branch_amps(join, amps, a.ohms(), b.ohms()))
+      + b.draws(branch_amps(join, amps, b.ohms(), a.ohms()))
+  }
+}
+
+pub spec fn Built.amps_under(self, load: Load) -> Rational {
+  match load {
+    :volts(volts) => volts.value().over(@ohms())
+    :amps(amps) => amps.value()
   }
 }

@@ -2,24 +2,24 @@ import ./helpers { every_network, ideal, one, parallel, part, series }
 
 const room = Temperatures { coldest: 25, hottest: 25 }
 
-fn watts(network: Network, load: Load) -> List<Fraction> {
+fn worst_watts(network: Network, load: Load) -> List<Fraction> {
   worst_heat(network, load, room).map(heat => heat.watts.reduced())
 }
 
 test "parts share a voltage or a current by Ohm's law" {
   network = series(ideal("2"), parallel(ideal("3"), ideal("6")))
   load = each(Load.volts(Fraction(12)), Load.amps(Fraction(3)))
-  expect watts(network, load) == [Fraction(18), Fraction(12), Fraction(6)]
+  expect worst_watts(network, load) == [Fraction(18), Fraction(12), Fraction(6)]
 }
 
 test "a part is hottest when it's low under a voltage, and high under a current" {
-  expect watts(one("100 20% 0ppm"), :volts(Fraction(40))) == [Fraction(20)]
-  expect watts(one("100 20% 0ppm"), :amps(Fraction(2))) == [Fraction(480)]
+  expect worst_watts(one("100 20% 0ppm"), :volts(Fraction(40))) == [Fraction(20)]
+  expect worst_watts(one("100 20% 0ppm"), :amps(Fraction(2))) == [Fraction(480)]
 }
 
 test "the worst case can be between a part's extremes" {
   network = series(one("100 20% 0ppm"), ideal("100"))
-  expect watts(network, :volts(Fraction(20)))[0] == Fraction(1)
+  expect worst_watts(network, :volts(Fraction(20)))[0] == Fraction(1)
 }
 
 test "a part may reach its rating but not pass it, and one with no rating has no limit" {
@@ -74,7 +74,7 @@ test "no choice of values passes the worst case, and one comes close" (
 ) {
   networks = every_network([part("10 20% 0ppm"), part("22 10% 0ppm")], size)
   network = networks[Int(choice) % networks.size]
-  worst = watts(network, if is_voltage { :volts(Fraction(7)) } else { :amps(Fraction(7)) })
+  worst = worst_watts(network, if is_voltage { :volts(Fraction(7)) } else { :amps(Fraction(7)) })
   for i, seen in most_watts_seen(network, is_voltage) {
     // Steps of a tenth of a part's value miss the peak by under 0.1%. The rest is float rounding.
     expect 0.999 <= seen / worst[i].to_float() <= 1.0 + 1e-12

@@ -36,9 +36,9 @@ pub spec fn Rational.times(self, other: Rational) -> Rational {
   Rational { top: @top * other.top, bottom: @bottom * other.bottom }
 }
 
-// Only a positive divisor is ever needed. Any other gives 0, so that the function is total.
 pub spec fn Rational.over(self, divisor: Rational) -> Rational {
-  if not divisor.is_positive() { return whole(0) }
+  require divisor.is_positive()
+
   Rational { top: @top * divisor.bottom, bottom: @bottom * divisor.top }
 }
 
@@ -67,4 +67,14 @@ pub proof fn product_is_within(a: Rational, b: Rational, a_limit: Rational, b_li
   claim a.times(b).is_within(a_limit.times(b_limit))
 
   product_grows(a.abs(), b.abs(), a_limit, b_limit)
+}
+
+pub proof fn factors_regroup(a: Rational, b: Rational, c: Rational, product: Rational) {
+  require b.times(c).equals(product)
+  claim a.times(b).times(c).equals(a.times(product))
+}
+
+pub proof fn common_factor_cancels(short: Rational, long: Rational, factor: Int) {
+  require long.top == short.top * factor, long.bottom == short.bottom * factor
+  claim short.equals(long)
 }

@@ -44,15 +44,15 @@ proof fn straying_is_bounded(
 }
 
 proof fn sample_is_bounded(sample: Sample, tolerance: Rational, drift: Rational) {
-  require sample.nominal.is_positive()
+  require sample.part.ohms.value().is_positive()
   require sample.deviation.is_within(tolerance), not whole(1).is_at_most(tolerance)
   require sample.drift().is_within(drift), not whole(1).is_at_most(drift)
   claim sample.ohms().is_between(
-    sample.nominal.times(whole(1).minus(tolerance)).times(whole(1).minus(drift)),
-    sample.nominal.times(whole(1).plus(tolerance)).times(whole(1).plus(drift)),
+    sample.part.ohms.value().times(whole(1).minus(tolerance)).times(whole(1).minus(drift)),
+    sample.part.ohms.value().times(whole(1).plus(tolerance)).times(whole(1).plus(drift)),
   )
 
-  nominal = sample.nominal
+  nominal = sample.part.ohms.value()
   straying_is_bounded(nominal, nominal, nominal, sample.deviation, tolerance)
   straying_is_bounded(
     nominal.times(whole(1).plus(sample.deviation)),
