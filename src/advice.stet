@@ -42,6 +42,8 @@ fn replacing(circuit: Circuit, position: Int, part: Part) -> Circuit {
 // Returns each way to tighten one of the circuit's parts to `tolerance`. That only narrows the
 // part's bounds, so every rating and limit that the circuit kept still holds.
 fn upgrades(circuit: Circuit, tolerance: Fraction, request: Request) -> List<Upgrade> {
+  claim every upgrade in result { request.guarantees(upgrade.circuit, upgrade.error) }
+
   var found = List<Upgrade>()
   for position, replaced in circuit.parts() {
     if not tolerance.is_below(replaced.tolerance) { continue }
@@ -76,6 +78,11 @@ fn loosest_tolerance(circuit: Circuit) -> Fraction {
 
 // Takes the best circuit of some size, and the best one with another part.
 pub fn compare(smaller: Suggestion, larger: Suggestion, request: Request) -> Advice {
+  claim if result is :use_tighter_stock { smaller.error.is_below(larger.error) }
+  claim if result is :buy_tighter(upgrade) {
+    upgrade.error.is_below(larger.error) and request.guarantees(upgrade.circuit, upgrade.error)
+  }
+
   if larger.error.is_below(smaller.error) {
     upgrade = cheapest_upgrade(smaller.circuit, larger.error, request) else return :add_part
     return :buy_tighter(upgrade)

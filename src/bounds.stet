@@ -131,7 +131,22 @@ pub fn of_circuit(circuit: Circuit, temperatures: Temperatures) -> Bounds {
 
 // Returns the larger distance from `target` to an extreme, as a share of `target`.
 pub fn Bounds.error_from(self, target: Positive) -> Fraction {
-  fraction.larger(target.minus(@low), @high.minus(target)).over(target)
+  claim every x: Rational {
+    if @holds(x) { x.is_near(target.value(), result.value()) }
+  }
+
+  distance = fraction.larger(target.minus(@low), @high.minus(target))
+  prove every x: Rational {
+    if @holds(x) {
+      x.is_near(target.value(), distance.value().over(target.value()))
+    }
+  } by {
+    if @holds(x) {
+      distance_is_covered(x, @low.value(), @high.value(), target.value(), distance.value())
+    }
+  }
+
+  distance.over(target)
 }
 
 pub fn Bounds.closest_to(self, value: Fraction) -> Positive {
@@ -145,5 +160,9 @@ pub fn Bounds.closest_to(self, value: Fraction) -> Positive {
 }
 
 pub fn Bounds.is_inside(self, low: Fraction, high: Fraction) -> Bool {
+  claim every x: Rational {
+    if result and @holds(x) { x.is_between(low.value(), high.value()) }
+  }
+
   low.is_at_most(@low) and @high.is_at_most(high)
 }

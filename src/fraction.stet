@@ -102,6 +102,9 @@ pub fn Fraction.equals(self, other: Fraction) -> Bool {
 }
 
 pub fn larger(a: Fraction, b: Fraction) -> Fraction {
+  claim result == a or result == b
+  claim a.value().is_at_most(result.value()) and b.value().is_at_most(result.value())
+
   if a.is_below(b) { b } else { a }
 }
 

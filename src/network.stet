@@ -7,8 +7,17 @@ pub type Network = part(Part) | joined(Join, Network, Network)
 // What gets built. A divider's output is taken between its top and its bottom.
 pub type Circuit = resistor(Network) | divider(top: Network, bottom: Network)
 
+pub spec fn Network.uses_of(self, part: Part) -> Int {
+  match self {
+    :part(own) => Int(own == part)
+    :joined(_, first, second) => first.uses_of(part) + second.uses_of(part)
+  }
+}
+
 // Returns the parts from left to right.
 pub fn Network.parts(self) -> List<Part> {
+  claim every kind: Part { result.count(each => each == kind) == @uses_of(kind) }
+
   match self {
     :part(part) => [part]
     :joined(_, first, second) => first.parts() + second.parts()

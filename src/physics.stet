@@ -92,6 +92,11 @@ pub spec fn watts(amps: Rational, ohms: Rational) -> Rational { amps.times(amps)
 
 pub spec data Draw { part: Part, watts: Rational }
 
+pub spec fn Draw.is_safe(self) -> Bool {
+  rating = @part.rating else return true
+  @watts.is_at_most(rating.value())
+}
+
 // The power that each resistor takes, from left to right, when `amps` flow through the whole.
 pub spec fn Built.draws(self, amps: Rational) -> [Draw] {
   match self {

@@ -159,6 +159,10 @@ pub fn worst_heat(network: Network, load: Load, temperatures: Temperatures) -> L
 }
 
 pub fn Heat.is_within_rating(self) -> Bool {
+  claim every draw: Draw {
+    if result and draw.part == @part and draw.watts.is_at_most(@watts.value()) { draw.is_safe() }
+  }
+
   rating = @part.rating else return true
   @watts.is_at_most(rating)
 }

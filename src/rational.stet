@@ -24,6 +24,11 @@ pub spec fn Rational.is_within(self, limit: Rational) -> Bool {
   @is_between(whole(0).minus(limit), limit)
 }
 
+// Whether it differs from `target` by at most `share` of that.
+pub spec fn Rational.is_near(self, target: Rational, share: Rational) -> Bool {
+  @is_between(target.minus(target.times(share)), target.plus(target.times(share)))
+}
+
 pub spec fn Rational.plus(self, other: Rational) -> Rational {
   Rational { top: @top * other.bottom + other.top * @bottom, bottom: @bottom * other.bottom }
 }
@@ -77,4 +82,9 @@ pub proof fn factors_regroup(a: Rational, b: Rational, c: Rational, product: Rat
 pub proof fn common_factor_cancels(short: Rational, long: Rational, factor: Int) {
   require long.top == short.top * factor, long.bottom == short.bottom * factor
   claim short.equals(long)
+}
+
+pub proof fn difference_moves(a: Rational, b: Rational, limit: Rational) {
+  require a.minus(b).is_at_most(limit)
+  claim a.minus(limit).is_at_most(b) and a.is_at_most(b.plus(limit))
 }

@@ -2,8 +2,9 @@
 import ./bounds { Bounds, Temperatures }
 import ./fraction { Fraction, Positive }
 import ./network { Circuit }
+import ./physics { Built }
 import ./power { Heat, Load }
-import ./stock { Stock }
+import ./stock { Part, Stock }
 
 pub const max_parts = 4
 
@@ -33,16 +34,42 @@ pub fn Target.window(self, error: Fraction) -> (Fraction, Fraction) {
   (@value().minus(slack), @value().plus(slack))
 }
 
+// Whether the circuit is within `error` of the target, whichever real parts it's built from.
+pub spec fn Request.guarantees(self, circuit: Circuit, error: Fraction) -> Bool {
+  every built: Built {
+    if built.is_of(circuit.whole(), @temperatures) {
+      built.value_as(circuit).is_near(@target.value().value(), error.value())
+    }
+  }
+}
+
+// Whether no part passes its rating, whichever real parts the circuit is built from.
+pub spec fn Request.is_safe(self, circuit: Circuit) -> Bool {
+  every built: Built {
+    if built.is_of(circuit.whole(), @temperatures) and @load is some(load) {
+      every draw in built.draws(built.amps_under(load)) { draw.is_safe() }
+    }
+  }
+}
+
+pub spec fn can_be_built(circuit: Circuit, stock: Stock) -> Bool {
+  every part: Part { circuit.whole().uses_of(part) <= stock.count_of(part) }
+}
+
 pub fn Request.bounds_of(self, circuit: Circuit) -> Bounds {
   bounds.of_circuit(circuit, @temperatures)
 }
 
 // Returns the guaranteed worst-case error, as a share of the target.
 pub fn Request.error_of(self, circuit: Circuit) -> Fraction {
+  claim @guarantees(circuit, result)
+
   @bounds_of(circuit).error_from(@target.value())
 }
 
 pub fn Request.is_met_by(self, circuit: Circuit) -> Bool {
+  claim if result { @guarantees(circuit, @within) }
+
   (low, high) = @target.window(@within)
   @bounds_of(circuit).is_inside(low, high)
 }
@@ -59,6 +86,8 @@ pub fn Request.heat_of(self, circuit: Circuit) -> List<Heat> {
 }
 
 fn is_in_stock(circuit: Circuit, stock: Stock) -> Bool {
+  claim result == can_be_built(circuit, stock)
+
   parts = circuit.parts()
   parts.all(part => parts.count(other => other == part) <= stock.count_of(part))
 }
@@ -68,9 +97,15 @@ fn Request.has_allowed_total(self, circuit: Circuit) -> Bool {
   @total_of(circuit).is_inside(limits.low, limits.high)
 }
 
+fn Request.keeps_ratings(self, circuit: Circuit) -> Bool {
+  claim if result { @is_safe(circuit) }
+
+  @heat_of(circuit).all(heat => heat.is_within_rating())
+}
+
 // Returns true if `circuit` may be suggested, whether or not it meets the target.
 pub fn Request.allows(self, circuit: Circuit, stock: Stock) -> Bool {
-  is_in_stock(circuit, stock)
-    and @has_allowed_total(circuit)
-    and @heat_of(circuit).all(heat => heat.is_within_rating())
+  claim if result { can_be_built(circuit, stock) and @is_safe(circuit) }
+
+  is_in_stock(circuit, stock) and @has_allowed_total(circuit) and @keeps_ratings(circuit)
 }

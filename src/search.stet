@@ -5,7 +5,7 @@ import ./estimate { Span, Supply }
 import ./frame { Frame, Layer, Link }
 import ./network { Join }
 import ./request { PartCount, Request }
-import ./shortlist { Length, Shortlist, Suggestion }
+import ./shortlist { Length, Shortlist, Suggestion, is_ranked }
 import ./stock { Stock }
 
 // Exact arithmetic is slow, so candidates wait until there are this many. The most promising is
@@ -128,6 +128,10 @@ fn Search.judge_waiting(edit self) {
 
 // Finds the best `length` circuits of at most `max_size` parts.
 pub fn find(stock: Stock, request: Request, max_size: PartCount, length: Length) -> Findings {
+  claim every suggestion in result.best { suggestion.is_sound(stock, request) }
+  claim every suggestion in result.best_of_each_size { suggestion.is_sound(stock, request) }
+  claim is_ranked(result.best)
+
   catalogs = Catalogs {
     singles: Catalog.of_singles(stock, request.temperatures),
     pairs: Catalog.of_pairs(stock, request.temperatures),

@@ -2,12 +2,25 @@
 // allowed, and where it ranks, is decided here with exact fractions.
 import ./fraction { Fraction }
 import ./network { Circuit }
-import ./request { Request }
+import ./request { Request, can_be_built }
 import ./stock { Stock }
 
 pub type Length = Int where 1 <= it <= 100
 
 pub data Suggestion { circuit: Circuit, error: Fraction }
+
+// The parts are in stock, none can overheat, and the error is a guarantee.
+pub spec fn Suggestion.is_sound(self, stock: Stock, request: Request) -> Bool {
+  can_be_built(@circuit, stock)
+    and request.is_safe(@circuit)
+    and request.guarantees(@circuit, @error)
+}
+
+pub spec fn is_ranked(suggestions: [Suggestion]) -> Bool {
+  every i in 1..suggestions.size {
+    suggestions[i - 1].error.value().is_at_most(suggestions[i].error.value())
+  }
+}
 
 pub type Shortlist {
   pub readonly stock: Stock,
@@ -15,6 +28,8 @@ pub type Shortlist {
   length: Length,
   pub readonly best: List<Suggestion>,  // The best comes first.
 }
+  claim every suggestion in @best { suggestion.is_sound(@stock, @request) }
+  claim is_ranked(@best)
 
 pub fn Shortlist.new(take stock: Stock, take request: Request, length: Length) -> Shortlist {
   Shortlist { stock, request, length, best: [] }
@@ -23,6 +38,12 @@ pub fn Shortlist.new(take stock: Stock, take request: Request, length: Length) -
 // Of two with the same error, the one with fewer parts wins, and then the one that draws less
 // current.
 fn outranks(a: Suggestion, b: Suggestion, request: Request) -> Bool {
+  claim if result {
+    a.error.value().is_at_most(b.error.value())
+  } else {
+    b.error.value().is_at_most(a.error.value())
+  }
+
   if not a.error.equals(b.error) { return a.error.is_below(b.error) }
   (a_size, b_size) = (a.circuit.parts().size, b.circuit.parts().size)
   if a_size != b_size { return a_size < b_size }
@@ -32,7 +53,12 @@ fn outranks(a: Suggestion, b: Suggestion, request: Request) -> Bool {
 pub fn Shortlist.offer(edit self, take circuit: Circuit) {
   offered = Suggestion { error: @request.error_of(circuit), circuit }
   var place = @best.size
-  while place > 0 and outranks(offered, @best[place - 1], @request) { place -= 1 }
+  while place > 0 and outranks(offered, @best[place - 1], @request) {
+    invariant place == @best.size or offered.error.value().is_at_most(@best[place].error.value())
+
+    place -= 1
+  }
+
   if place >= @length or not @request.allows(offered.circuit, @stock) { return }
   if @best.any(kept => kept.circuit.is_rearrangement_of(offered.circuit)) { return }
   @best.insert(place, offered)

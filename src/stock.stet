@@ -91,6 +91,8 @@ pub fn parse(text: Str) -> Stock {
 }
 
 pub fn Stock.count_of(self, part: Part) -> Int {
+  claim result == 0 or any bin in @bins { bin.part == part and bin.count == result }
+
   @bins.first_where(bin => bin.part == part)?.count else 0
 }
 

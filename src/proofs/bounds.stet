@@ -139,3 +139,24 @@ proof fn ratio_is_bounded(x: Rational, y: Rational, top: Bounds, bottom: Bounds,
     both.high.value(),
   )
 }
+
+proof fn distance_is_covered(
+  x: Rational,
+  low: Rational,
+  high: Rational,
+  target: Rational,
+  distance: Rational,
+) {
+  require x.is_between(low, high), target.is_positive()
+  require target.minus(low).is_at_most(distance), high.minus(target).is_at_most(distance)
+  claim x.is_near(target, distance.over(target))
+
+  slack = target.times(distance.over(target))
+  prove slack.equals(distance)
+  rational.order_is_transitive(target.minus(low), distance, slack)
+  rational.order_is_transitive(high.minus(target), distance, slack)
+  rational.difference_moves(target, low, slack)
+  rational.difference_moves(high, target, slack)
+  rational.order_is_transitive(target.minus(slack), low, x)
+  rational.order_is_transitive(x, high, target.plus(slack))
+}
