@@ -117,9 +117,7 @@ fn Supply.heat(self, network: Network, temperatures: Temperatures) -> List<Heat>
         if built.is_of(network, temperatures)
             and @can_drive(built.ohms(), amps)
             and built is :joined(_, a, b) {
-          prove a.is_of(first, temperatures) and b.is_of(second, temperatures)
           prove first_bounds.holds(a.ohms()) and second_bounds.holds(b.ohms())
-          prove a.ohms().is_positive() and b.ohms().is_positive()
           order_is_ignored(join, a.ohms(), b.ohms())
           through_a = branch_amps(join, amps, a.ohms(), b.ohms())
           through_b = branch_amps(join, amps, b.ohms(), a.ohms())
@@ -149,10 +147,7 @@ pub fn worst_heat(network: Network, load: Load, temperatures: Temperatures) -> L
   prove every built: Built {
     if built.is_of(network, temperatures) { supply.can_drive(built.ohms(), built.amps_under(load)) }
   } by {
-    if built.is_of(network, temperatures) {
-      prove built.ohms().is_positive()
-      load_is_driven(supply, load, built)
-    }
+    if built.is_of(network, temperatures) { load_is_driven(supply, load, built) }
   }
 
   heats

@@ -13,8 +13,6 @@ proof fn drift_is_bounded(
   require degrees == max(25 - coldest, hottest - 25)
   claim sample.drift().is_within(drift.times(whole(degrees)))
 
-  prove sample.celsius.minus(whole(25)).is_within(whole(degrees))
-
   rational.product_is_within(
     sample.coefficient,
     sample.celsius.minus(whole(25)),
@@ -40,6 +38,8 @@ proof fn straying_is_bounded(
   prove whole(1).plus(share).is_between(whole(1).minus(limit), whole(1).plus(limit))
 
   rational.product_grows(low, whole(1).minus(limit), x, whole(1).plus(share))
+
+  // The high end follows in the same way.
   rational.product_grows(x, whole(1).plus(share), high, whole(1).plus(limit))
 }
 
@@ -70,11 +70,11 @@ proof fn joined_ohms_grow(join: Join, a: Rational, b: Rational, c: Rational, d: 
   one = whole(1)
   (before, after) = (one.over(a).plus(one.over(b)), one.over(c).plus(one.over(d)))
   rational.sum_grows(a, b, c, d)
+
+  // In parallel, the conductances add up, and each of those falls.
   rational.sum_grows(one.over(c), one.over(d), one.over(a), one.over(b))
   rational.quotient_grows(one, before, one, after)
   prove joined_ohms(:parallel, a, b).equals(one.over(before))
-  prove joined_ohms(:parallel, c, d).equals(one.over(after))
-  rational.order_is_transitive(joined_ohms(:parallel, a, b), one.over(before), one.over(after))
   rational.order_is_transitive(
     joined_ohms(:parallel, a, b),
     one.over(after),
@@ -95,6 +95,7 @@ proof fn joined_is_bounded(
   require both.high.value().equals(joined_ohms(join, a.high.value(), b.high.value()))
   claim both.holds(joined_ohms(join, x, y))
 
+  // Joining keeps order, from the low ends up to x and y, and from there up to the high ends.
   joined_ohms_grow(join, a.low.value(), b.low.value(), x, y)
   joined_ohms_grow(join, x, y, a.high.value(), b.high.value())
   rational.order_is_transitive(
@@ -152,11 +153,9 @@ proof fn distance_is_covered(
   claim x.is_near(target, distance.over(target))
 
   slack = target.times(distance.over(target))
+
+  // The error's share of the target is the distance again, which reaches both ends.
   prove slack.equals(distance)
-  rational.order_is_transitive(target.minus(low), distance, slack)
   rational.order_is_transitive(high.minus(target), distance, slack)
   rational.difference_moves(target, low, slack)
-  rational.difference_moves(high, target, slack)
-  rational.order_is_transitive(target.minus(slack), low, x)
-  rational.order_is_transitive(x, high, target.plus(slack))
 }

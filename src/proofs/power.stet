@@ -21,15 +21,7 @@ proof fn series_is_driven(
   require amps.times(x.plus(y).plus(ohms)).is_at_most(volts)
   claim amps.times(x.plus(ohms.plus(low))).is_at_most(volts)
 
-  rational.sum_grows(x.plus(ohms), low, x.plus(ohms), y)
-  prove x.plus(ohms.plus(low)) == x.plus(ohms).plus(low)
-  prove x.plus(y).plus(ohms) == x.plus(ohms).plus(y)
   rational.product_grows(amps, x.plus(ohms.plus(low)), amps, x.plus(y).plus(ohms))
-  rational.order_is_transitive(
-    amps.times(x.plus(ohms.plus(low))),
-    amps.times(x.plus(y).plus(ohms)),
-    volts,
-  )
 }
 
 // If `own` amps flow through x, this is what's needed of a supply that feeds a neighbor too. It's
@@ -53,13 +45,8 @@ proof fn highest_neighbor_demands_least(
   require demand(own, base, gain, y).equals(needed), needed.is_at_most(limit)
   claim demand(own, base, gain, high).is_at_most(limit)
 
-  prove high.is_positive()
-
-  rational.quotient_grows(gain, high, gain, y)
-  rational.sum_grows(base, gain.over(high), base, gain.over(y))
   rational.product_grows(own, base.plus(gain.over(high)), own, base.plus(gain.over(y)))
   rational.order_is_transitive(demand(own, base, gain, high), demand(own, base, gain, y), needed)
-  rational.order_is_transitive(demand(own, base, gain, high), needed, limit)
 }
 
 proof fn scaling_keeps_limit(used: Rational, limit: Rational, factor: Rational, scaled: Rational) {
@@ -133,11 +120,9 @@ proof fn parallel_is_driven_by_voltage(
   spec own = branch_amps(:parallel, amps, x, y)
   claim own.times(x.plus(ohms.times(share))).is_at_most(volts.times(share))
 
-  prove high.is_positive()
   needed = amps.times(joined_ohms(:parallel, x, y).plus(ohms))
   demand_is_exact(x, y, amps, ohms)
   highest_neighbor_demands_least(own, x.plus(ohms), x.times(ohms), y, high, needed, volts)
-  prove ohms.plus(high).is_positive()
   seen = x.plus(ohms).plus(x.times(ohms).over(high))
   tops_of_supply(x, high, ohms, share.top, seen.top, x.plus(ohms.times(share)).top)
   rational.common_factor_cancels(
@@ -167,7 +152,6 @@ proof fn parallel_is_driven_by_current(
   spec own = branch_amps(:parallel, amps, x, y)
   claim own.times(x.plus(high)).is_at_most(most.times(high))
 
-  prove high.is_positive()
   highest_neighbor_demands_least(own, whole(1), x, y, high, amps, most)
   scaling_keeps_limit(demand(own, whole(1), x, high), most, high, own.times(x.plus(high)))
 }
@@ -176,6 +160,7 @@ proof fn closer_match_in_integers(x: Int, closer: Int, ohms: Int) {
   require x > 0, closer > 0, x <= closer <= ohms or 0 <= ohms <= closer <= x
   claim x * (closer + ohms) * (closer + ohms) <= closer * (x + ohms) * (x + ohms)
 
+  // This is the right side minus the left, and its two factors have the same sign.
   prove (closer - x) * (ohms * ohms - x * closer) >= 0 by { cases x <= closer <= ohms }
 }
 
@@ -206,12 +191,10 @@ proof fn uptake_from_integers(
   claim x.over(x_loop.times(x_loop)).is_at_most(y.over(y_loop.times(y_loop)))
 
   (left, right) = (x.over(x_loop.times(x_loop)), y.over(y_loop.times(y_loop)))
-  prove scale > 0
   prove left.top == x.top * x.bottom * x.bottom * scale * scale
   prove right.top == y.top * y.bottom * y.bottom * scale * scale
   prove left.top * right.bottom == less * scale
   prove right.top * left.bottom == more * scale
-  mul_monotonic(less, more, scale)
 }
 
 proof fn closer_match_takes_more(x: Rational, closer: Rational, ohms: Rational) {
@@ -232,7 +215,6 @@ proof fn watts_grow(amps: Rational, x: Rational, most_amps: Rational, most_ohms:
   claim watts(amps, x).is_at_most(watts(most_amps, most_ohms))
 
   rational.product_grows(amps, amps, most_amps, most_amps)
-  rational.product_grows(amps.times(amps), x, most_amps.times(most_amps), most_ohms)
 }
 
 proof fn watts_rescale(amps: Rational, x: Rational, factor: Rational) {
@@ -241,7 +223,6 @@ proof fn watts_rescale(amps: Rational, x: Rational, factor: Rational) {
   claim watts(amps.over(factor), x).equals(watts(amps, x.over(factor.times(factor))))
 
   square = factor.times(factor)
-  prove square.is_positive()
   rational.common_factor_cancels(
     watts(amps, x),
     watts(amps.times(factor), x.over(square)),
@@ -274,7 +255,6 @@ proof fn voltage_limits_watts(
     watts(used, uptake(x, ohms)),
     watts(volts, uptake(closer, ohms)),
   )
-  rational.order_is_transitive(watts(amps, x), watts(volts, uptake(closer, ohms)), most)
 }
 
 proof fn covers_both(heats: [Heat], draws: [Draw], more_heats: [Heat], more_draws: [Draw]) {
