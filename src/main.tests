@@ -46,7 +46,7 @@ test "a divider that misses its target, with the stock on standard input" with s
     expect run_command(arguments, input: drawer) == CommandResult {
       exit_code: 1,
       stdout: """
-        Target: a ratio of 0.5, totaling 1kΩ to 3kΩ, within 0.9%, from 25 to 25 °C
+        Target: a ratio of 0.5, totaling 1kΩ to 3kΩ, within 0.9%, at 25 °C
         Load: none given, so power ratings aren't checked
 
         Nothing meets the target. These come closest.

@@ -44,8 +44,9 @@ fn heading(request: Request) -> Text {
   }
 
   within = units.percent(request.within, :nearest)
-  temperatures = "{request.temperatures.coldest} to {request.temperatures.hottest} °C"
-  "Target: {target} within {within}, from {temperatures}\nLoad: {load}\n"
+  (coldest, hottest) = (request.temperatures.coldest, request.temperatures.hottest)
+  temperatures = if coldest == hottest { "at {hottest}" } else { "from {coldest} to {hottest}" }
+  "Target: {target} within {within}, {temperatures} °C\nLoad: {load}\n"
 }
 
 fn heat_text(heat: Heat, stock: Stock) -> Text {
