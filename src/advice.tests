@@ -1,5 +1,6 @@
 import ./helpers { ideal, one, parallel, part, request_for, series }
 import ./bounds
+import ./search
 
 fn advice_for(request: Request, smaller: Circuit, larger: Circuit) -> Advice {
   compare(
@@ -49,4 +50,24 @@ test "the upgrade goes to the part that matters most, in either leg of a divider
       is :buy_tighter(upgrade)
     and upgrade.replaced == part("900 5% 0ppm")
     and upgrade.circuit == :divider(ideal("1k"), series(small, one("900 2% 0ppm")))
+}
+
+type Level = Int where 1 <= it <= 255
+
+test "an upgrade changes one part, and keeps every rating" (ohms: Level, volts: Level) {
+  lines = "47 5% 50ppm 1/4W 2\n68 1% 50ppm 1/8W 2\n150 10% 50ppm 1W 1"
+  request = Request {
+    ..request_for(:resistance(Fraction(ohms))),
+    load: :volts(Fraction(volts, 32)),
+  }
+
+  by_size = search.find(stock.parse(lines), request, 4, 1).best_of_each_size
+  for i in 1..by_size.size {
+    :buy_tighter(upgrade) = compare(by_size[i - 1], by_size[i], request) else continue
+    (before, after) = (by_size[i - 1].circuit.parts(), upgrade.circuit.parts())
+    changed = List.filled_by(before.size, at => at).filter(at => before[at] != after[at])
+    expect changed.map(at => before[at]) == [upgrade.replaced]
+    expect after[changed[0]] == Part { ..upgrade.replaced, tolerance: upgrade.tolerance }
+    expect request.heat_of(upgrade.circuit).all(heat => heat.is_within_rating())
+  }
 }

@@ -141,3 +141,13 @@ test "a part that's exactly at its rating is found, and one just past it isn't" 
   found = find(drawer, request, 4, 5)
   expect found.best.count(each => not (each.circuit.whole() is :joined(:parallel, _, _))) == count
 }
+
+test "finds what trying every circuit finds, with the most extreme numbers that can be written" {
+  (huge, tiny, nearly_all) = ("{"9".repeat(30)}G", ".{"0".repeat(29)}1u", "99.{"9".repeat(28)}%")
+  drawer = stock.parse("{huge} {nearly_all} 0ppm {tiny}W 2\n{tiny} {nearly_all} 0ppm {huge}W 2")
+  (most, least) = (Fraction.power_of_ten(38), Fraction.power_of_ten(-36))
+  target = each(Target.resistance(most), Target.resistance(least), Target.ratio(least, none))
+  strength = each(most, least)
+  load = each(Load.volts(strength), Load.amps(strength))
+  expect_same_as_model(drawer, Request { ..request_for(target), load }, 4, 3)
+}
