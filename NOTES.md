@@ -16,3 +16,21 @@
 5. I never see the same network twice, however its parts are rearranged.
 6. The list is in order of worst-case error, and no better network was left out.
 7. When I'm told that a tighter part beats adding another, it does.
+
+## Other rules
+- Networks that miss the target are listed too, and marked. Those that pass a count, a rating or
+  `--total` never are.
+- Of two networks with the same error, the one with fewer parts comes first, and then the one with
+  the higher total resistance. The order of the stock list's lines never matters.
+- Networks that are wired differently are different, even if their values are equal, such as
+  (a + a) || (a + a) and (a || a) + (a || a).
+- Lines for the same part add up. A part with no rating has no power limit, and the report says so.
+- A part's name gives its drift and rating only if another stocked part has its value and tolerance.
+- A part to buy keeps the value, drift and rating of the one that it replaces. Its tolerance is one
+  of 10, 5, 2, 1, 0.5, 0.25, 0.1, 0.05, 0.02 and 0.01%, and it has to win outright.
+- A tighter part from stock is said to win when the best network of one size beats the best of the
+  next, and its loosest part is tighter than that one's.
+- `m` is milli and `M` is mega. A number has at most 30 digits, so that the search's float estimates
+  can't overflow. Results are printed to six significant digits, and are judged before rounding.
+- A stock list is refused if it has a part of zero ohms, a tolerance of 100% or more, or a part that
+  could drift by 100% or more at the given temperatures.
