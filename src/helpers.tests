@@ -1,7 +1,7 @@
 // Short ways for tests to write parts and networks.
 import ./bounds { Temperatures }
 import ./fraction { Fraction }
-import ./network { Join, Network }
+import ./network { Circuit, Join, Network }
 import ./request { Request, Target }
 import ./stock { Part }
 
@@ -37,4 +37,20 @@ pub fn every_network(parts: [Part], size: Int) -> List<Network> {
   }
 
   networks
+}
+
+pub fn every_resistor(parts: [Part], size: Int) -> List<Circuit> {
+  every_network(parts, size).map(each => Circuit.resistor(each))
+}
+
+pub fn every_divider(parts: [Part], size: Int) -> List<Circuit> {
+  var circuits = List<Circuit>()
+  for top_size in 1..size {
+    bottoms = every_network(parts, size - top_size)
+    for top in every_network(parts, top_size) {
+      for bottom in bottoms { circuits.push(:divider(top, bottom)) }
+    }
+  }
+
+  circuits
 }

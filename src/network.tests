@@ -1,4 +1,5 @@
-import ./helpers { every_network, ideal, parallel, part, series }
+import ./helpers { every_divider, every_network, every_resistor, ideal, parallel, part, series }
+import ./model
 
 fn count_distinct(networks: [Network]) -> Int {
   var distinct = List<Network>()
@@ -37,4 +38,23 @@ test "a divider's legs are compared separately" {
   expect divider.is_rearrangement_of(:divider(series(b, a), c))
   expect not divider.is_rearrangement_of(:divider(a, series(b, c)))
   expect not divider.is_rearrangement_of(:divider(c, series(a, b)))
+}
+
+test "every circuit is a rearrangement of those that the model wires alike, and of no other" {
+  set_time_limit(120s)
+
+  // Each differs from the first in one figure.
+  parts = [part("1k 1% 0ppm"), part("1k 2% 0ppm"), part("1k 1% 5ppm"), part("1k 1% 0ppm 1W")]
+  var first_of_each = Map<List<Text>, Circuit>()
+  for size in 1..=4 {
+    for circuit in every_resistor(parts, size) + every_divider(parts, size) {
+      first = first_of_each.get_or_insert(model.wiring_of(circuit), circuit)
+      expect circuit.is_rearrangement_of(first) and first.is_rearrangement_of(circuit)
+    }
+  }
+
+  distinct = first_of_each.values()
+  for circuit in distinct {
+    expect distinct.count(other => circuit.is_rearrangement_of(other)) == 1
+  }
 }

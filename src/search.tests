@@ -1,6 +1,6 @@
 import ./bounds { Bounds, Temperatures }
 import ./fraction { Fraction }
-import ./helpers { every_network, ideal, parallel, request_for, series }
+import ./helpers { every_divider, every_resistor, ideal, parallel, request_for, series }
 import ./network { Circuit }
 import ./power { Load }
 import ./request { Target }
@@ -8,19 +8,7 @@ import ./request { Target }
 // A plain model, which lists every bracketing of every choice of parts, and sorts them all.
 fn every_circuit(stock: Stock, target: Target, size: Int) -> List<Circuit> {
   parts = stock.bins.map(bin => bin.part)
-  if target is :resistance(_) {
-    return every_network(parts, size).map(each => Circuit.resistor(each))
-  }
-
-  var circuits = List<Circuit>()
-  for top_size in 1..size {
-    bottoms = every_network(parts, size - top_size)
-    for top in every_network(parts, top_size) {
-      for bottom in bottoms { circuits.push(:divider(top, bottom)) }
-    }
-  }
-
-  circuits
+  if target is :resistance(_) { every_resistor(parts, size) } else { every_divider(parts, size) }
 }
 
 fn model_ranking(
