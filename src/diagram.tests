@@ -1,4 +1,6 @@
-import ./helpers { ideal, parallel, series }
+import ./helpers { every_divider, every_resistor, ideal, parallel, series }
+import ./model
+import ./reader { Bench }
 
 fn drawn(circuit: Circuit) -> Text { draw(circuit, stock.parse("")).join("\n") }
 
@@ -39,4 +41,19 @@ test "a divider shows where its output is" {
 test "a formula has brackets only where the join changes" {
   network = series(series(ideal("1"), parallel(ideal("2"), ideal("3"))), ideal("4"))
   expect formula(:resistor(network), stock.parse("")) == "1 0% + (2 0% || 3 0%) + 4 0%"
+}
+
+test "every diagram and formula reads back as the circuit that it was made from" {
+  set_time_limit(120s)
+
+  // The names have different widths. Two of them are long, and one has a character of two bytes.
+  drawer = stock.parse("470u 5% 0ppm 4\n1k 1% 50ppm 1/4W 4\n1k 1% 50ppm 4\n22M 0.25% 0ppm 4")
+  bench = Bench { stock: drawer }
+  parts = drawer.bins.map(bin => bin.part)
+  size = each(1..=4)
+  for circuit in every_resistor(parts, size) + every_divider(parts, size) {
+    lines = draw(circuit, drawer)
+    expect bench.read_diagram(lines.map(line => line[..])) == model.wiring_of(circuit)
+    expect bench.read_formula(formula(circuit, drawer)) == model.wiring_of(circuit)
+  }
 }
