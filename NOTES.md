@@ -26,6 +26,7 @@
   (a + a) || (a + a) and (a || a) + (a || a).
 - Lines for the same part add up. A part with no rating has no power limit, and the report says so.
 - A part's name gives its drift and rating only if another stocked part has its value and tolerance.
+  A part's figures are never rounded, so one that no decimal equals is printed as a fraction: 1/3W.
 - A part to buy keeps the value, drift and rating of the one that it replaces. Its tolerance is one
   of 10, 5, 2, 1, 0.5, 0.25, 0.1, 0.05, 0.02 and 0.01%, and it has to win outright.
 - A tighter part from stock is said to win when the best network of one size beats the best of the

@@ -89,6 +89,13 @@ test "a load that only the unrated part can take" with scenarios {
   })
 }
 
+test "a part at its rating isn't shown to pass it" with scenarios {
+  with_tool(() => {
+    result = run_command("- --ohms 3 --load 1V", input: "3 0% 0ppm 1/3W 1")
+    expect result.stdout.contains("3 0% takes up to 1/3W of its 1/3W\n")
+  })
+}
+
 test "a stock from which nothing can be built" with scenarios {
   with_tool(() => {
     result = run_command("- --ohms 1k --load 1A", input: each("", "1k 1% 0ppm 1W 9"))

@@ -50,9 +50,14 @@ fn heading(request: Request) -> Text {
 }
 
 fn heat_text(heat: Heat, stock: Stock) -> Text {
-  taken = "{stock.name(heat.part)} takes up to {units.quantity(heat.watts, "W", :upper_bound)}"
-  rating = heat.part.rating else return "{taken}, and has no stated rating"
-  "{taken} of its {units.quantity(rating, "W", :nearest)}"
+  name = stock.name(heat.part)
+  most = units.quantity(heat.watts, "W", :upper_bound)
+  rating = heat.part.rating else return "{name} takes up to {most}, and has no stated rating"
+  limit = units.quantity(rating, "W", :as_given)
+
+  // Rounding up mustn't take the figure past a rating such as 1/3W, which the part keeps.
+  is_at_limit = most == units.quantity(rating, "W", :upper_bound)
+  "{name} takes up to {if is_at_limit { limit } else { most }} of its {limit}"
 }
 
 fn entry(rank: Int, suggestion: Suggestion, stock: Stock, request: Request) -> Text {

@@ -104,6 +104,6 @@ pub fn Stock.name(self, part: Part) -> Text {
     bin => bin.part != part and bin.part.ohms == part.ohms and bin.part.tolerance == part.tolerance
   )
   if not has_twin { return short }
-  rating = part.rating.map(watts => units.quantity(watts, "W", :nearest)) else "unrated"
+  rating = part.rating.map(watts => units.quantity(watts, "W", :as_given)) else "unrated"
   "{short} {units.ppm(part.drift)} {rating}"
 }

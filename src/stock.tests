@@ -21,6 +21,19 @@ test "parts that look alike get longer names, in an order that doesn't depend on
     == ["1k 1% 25ppm 1W x1", "1k 1% 50ppm 2W x1", "1k 1% 50ppm 1W x1", "1k 1% 50ppm unrated x1"]
 }
 
+test "parts get different names, however little they differ" {
+  third = ".{"3".repeat(30)}"
+  (a, b) = each(
+    ("1k 1% 50ppm 1/3W", "1k 1% 50ppm 333.333mW"),
+    ("1k 1% 50ppm 1.0000001W", "1k 1% 50ppm 1.0000002W"),
+    ("1/3 1% 50ppm", "{third} 1% 50ppm"),
+    ("1k 1/3% 50ppm", "1k {third}% 50ppm"),
+    ("1k 1% 1/3ppm", "1k 1% {third}ppm"),
+  )
+  stock = parse("{a} 1\n{b} 1")
+  expect stock.bins is [first, second] and stock.name(first.part) != stock.name(second.part)
+}
+
 test "a bad line is refused with its number" {
   (line, problem) = each(
     ("1k 1% 50ppm", Problem.columns),

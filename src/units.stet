@@ -96,8 +96,19 @@ fn magnitude(number: Fraction) -> Int {
   if number.is_below(Fraction.power_of_ten(guess)) { guess - 1 } else { guess }
 }
 
+// A figure from the stock list is never rounded, or two parts could get the same name. So this
+// writes one such as 1/3 as a fraction, and returns none where a decimal will do.
+fn as_fraction(number: Fraction, precision: Precision) -> Text? {
+  if precision != :as_given { return none }
+  scaled = number.times(Fraction.power_of_ten(precision.digits - 1 - magnitude(number)))
+  if scaled.equals(Fraction.whole(scaled.rounded(:floor))) { return none }
+  lowest = number.reduced()
+  "{lowest.top}/{lowest.bottom}"
+}
+
 // Writes a number that isn't negative as a decimal, with no zeros after its last decimal place.
 pub fn decimal(number: Fraction, precision: Precision) -> Text {
+  if as_fraction(number, precision) is some(text) { return text }
   places = max(precision.digits - 1 - magnitude(number), 0)
   scaled = number.times(Fraction.power_of_ten(places)).rounded(precision.rounding)
   var digits = scaled.decimal().pad_start(places + 1, '0')
@@ -108,6 +119,7 @@ pub fn decimal(number: Fraction, precision: Precision) -> Text {
 
 // Writes a number with the prefix that suits it, such as 4.7k or 250mW.
 pub fn quantity(number: Fraction, unit: Str, precision: Precision) -> Text {
+  if as_fraction(number, precision) is some(text) { return "{text}{unit}" }
   exponent = magnitude(number).round_down(3).clamp(Prefix.micro.exponent, Prefix.giga.exponent)
   symbol = Prefix.all.first_where(prefix => prefix.exponent == exponent)?.symbol else ""
   "{decimal(number.times(Fraction.power_of_ten(-exponent)), precision)}{symbol}{unit}"

@@ -40,6 +40,8 @@ expect percent(Fraction(0), :upper_bound) == "0%"
 expect percent(Fraction(1, 3), :lower_bound) == "33.3333%"
 expect percent(Fraction(1, 3), :upper_bound) == "33.3334%"
 expect ppm(Fraction(25, 1_000_000)) == "25ppm"
+expect quantity(Fraction(2, 6), "W", :as_given) == "1/3W"
+expect percent(Fraction(1, 300), :as_given) == "1/3%"
 
 type Natural = Int where it >= 1
 
