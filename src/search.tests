@@ -1,52 +1,26 @@
 import ./bounds { Bounds, Temperatures }
 import ./fraction { Fraction }
-import ./helpers { every_divider, every_resistor, ideal, parallel, request_for, series }
-import ./network { Circuit }
+import ./helpers { ideal, parallel, request_for, series }
+import ./model { Figures }
 import ./power { Load }
 import ./request { Target }
 
-// A plain model, which lists every bracketing of every choice of parts, and sorts them all.
-fn every_circuit(stock: Stock, target: Target, size: Int) -> List<Circuit> {
-  parts = stock.bins.map(bin => bin.part)
-  if target is :resistance(_) { every_resistor(parts, size) } else { every_divider(parts, size) }
-}
-
-fn model_ranking(
-  circuits: [Circuit],
-  stock: Stock,
-  request: Request,
-  length: Int,
-) -> List<Circuit> {
-  errors = circuits.map(circuit => request.error_of(circuit))
-  var order = List.filled_by(circuits.size, i => i), best = List<Circuit>()
-  order.sort_with((a, b) => errors[a].is_below(errors[b]))
-  for i in order {
-    if best.size == length { break }
-    is_new = not best.any(kept => kept.is_rearrangement_of(circuits[i]))
-    if is_new and request.allows(circuits[i], stock) { best.push(circuits[i]) }
-  }
-
-  best
-}
-
-// Circuits may tie, so the two sides are compared by their errors and sizes.
-fn scores(circuits: [Circuit], request: Request) -> List<(Fraction, Int)> {
-  circuits.map(circuit => (request.error_of(circuit).reduced(), circuit.parts().size))
+// Circuits that tie on all that they're ranked by may come in any order, so the two sides are
+// compared by rank, and the model then judges each circuit that was found.
+fn expect_as_good(found: [Suggestion], expected: [Figures], stock: Stock, request: Request) {
+  figures = found.map(each => model.figures_of(each.circuit, request))
+  expect figures.map(each => each.rank()) == expected.map(each => each.rank())
+  expect found.map(each => each.error.reduced()) == expected.map(each => each.error)
+  expect figures.all(each => model.is_in_stock(each.circuit, stock) and each.keeps_limits(request))
+  expect Set.of(found.map(each => model.wiring_of(each.circuit))).size == found.size
 }
 
 fn expect_same_as_model(stock: Stock, request: Request, max_size: PartCount, length: Length) {
-  var all = List<Circuit>(), best_of_each_size = List<Circuit>()
-  for size in 1..=max_size {
-    best = model_ranking(every_circuit(stock, request.target, size), stock, request, length)
-    best_of_each_size.extend(best.first_items(1))
-    all.append(best)
-  }
-
+  by_size = List.filled_by(max_size, i => model.best_of_size(i + 1, stock, request, length))
   found = find(stock, request, max_size, length)
-  expect scores(found.best.map(each => each.circuit), request)
-    == scores(model_ranking(all, stock, request, length), request)
-  expect scores(found.best_of_each_size.map(each => each.circuit), request)
-    == scores(best_of_each_size, request)
+  best = model.ranked(by_size.flat_map(each => each))
+  expect_as_good(found.best, best.first_items(length), stock, request)
+  expect_as_good(found.best_of_each_size, by_size.filter_map(each => each.first()), stock, request)
 }
 
 table Kind  | line: Str {
@@ -102,6 +76,15 @@ test "finds what trying every circuit finds, where there are many batches of the
     (Wish.ratio_with_total(77, 40, 200), Drive.amps(50)),
   )
   expect_same_as_model(drawer, request_of(wish, drive), 4, 8)
+}
+
+// With one tolerance, every network has the same spread, so all that have the same ratio tie.
+test "finds what trying every circuit finds, where the list ends among many that tie" {
+  set_time_limit(120s)
+  tolerance = each("0%", "1%")
+  drawer = stock.parse(["10", "20", "30", "60"].map(ohms => "{ohms} {tolerance} 0ppm 4").join("\n"))
+  target = each(Target.ratio(Fraction(1, 2), none), Target.resistance(Fraction(25)))
+  expect_same_as_model(drawer, request_for(target), 4, each(1, 20))
 }
 
 test "lists each of the 100 networks that four different parts can make, once" {
