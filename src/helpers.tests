@@ -1,7 +1,8 @@
-// Short ways for tests to write parts and networks.
-import ./bounds { Temperatures }
+// Short ways for tests to write parts, networks and requests.
+import ./bounds { Bounds, Temperatures }
 import ./fraction { Fraction }
 import ./network { Circuit, Join, Network }
+import ./power { Load }
 import ./request { Request, Target }
 import ./stock { Part }
 
@@ -53,4 +54,41 @@ pub fn every_divider(parts: [Part], size: Int) -> List<Circuit> {
   }
 
   circuits
+}
+
+// Tests generate stocks and requests from these.
+pub table Kind | line: Str {
+  small        | "10 5% 200ppm 1W"
+  precise      | "22 0.1% 10ppm 1/8W"
+  ideal        | "20 0% 0ppm 1/4W"
+  unrated      | "47 20% 0ppm"
+  film         | "100 1% 50ppm 1/4W"
+  wirewound    | "100 10% 50ppm 5W"
+  trimmer      | "10M 1% 100ppm 1/10W"
+}
+
+pub type Count = Int where 0 <= it <= 4
+pub type Level = Int where 1 <= it <= 255
+pub type Wish = ohms(Level) | ratio(Level) | ratio_with_total(Level, Level, Level)
+pub type Drive = unloaded | volts(Level) | amps(Level)
+
+pub fn stock_list(bins: [(Kind, Count)]) -> Text {
+  bins.map(((kind, count)) => "{kind.line} {count}").join("\n")
+}
+
+pub fn request_of(wish: Wish, drive: Drive) -> Request {
+  target: Target = match wish {
+    :ohms(ohms) => :resistance(Fraction(ohms))
+    :ratio(share) => :ratio(Fraction(share, 256), none)
+    :ratio_with_total(share, low, width) =>
+      :ratio(Fraction(share, 256), Bounds { low: Fraction(low), high: Fraction(low + width) })
+  }
+
+  load: Load? = match drive {
+    :unloaded => none
+    :volts(level) => Load.volts(Fraction(level, 10))
+    :amps(level) => Load.amps(Fraction(level, 500))
+  }
+
+  Request { ..request_for(target), load, temperatures: Temperatures { coldest: 0, hottest: 70 } }
 }

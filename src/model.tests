@@ -217,3 +217,27 @@ pub fn ranked(take all: List<Figures>) -> List<Figures> {
   all.sort_with((a, b) => a.comes_before(b))
   all
 }
+
+fn tightenings(network: Network, tolerance: Fraction) -> List<(Part, Network)> {
+  match network {
+    :part(part) => {
+      if part.tolerance.is_at_most(tolerance) { return [] }
+      [(part, :part(Part { ..part, tolerance: tolerance.reduced() }))]
+    }
+    :joined(join, a, b) => tightenings(a, tolerance)
+        .map(((part, new)) => (part, Network.joined(join, new, b)))
+      + tightenings(b, tolerance).map(((part, new)) => (part, Network.joined(join, a, new)))
+  }
+}
+
+// Returns each circuit in which one part is tightened to `tolerance`, with the part that it
+// replaces.
+pub fn upgrades(circuit: Circuit, tolerance: Fraction) -> List<(Part, Circuit)> {
+  tightenings(circuit.whole(), tolerance).map(((part, network)) => {
+    if circuit is :divider(_, _) and network is :joined(_, top, bottom) {
+      (part, Circuit.divider(top, bottom))
+    } else {
+      (part, Circuit.resistor(network))
+    }
+  })
+}

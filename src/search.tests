@@ -1,6 +1,5 @@
-import ./bounds { Bounds, Temperatures }
 import ./fraction { Fraction }
-import ./helpers { ideal, parallel, request_for, series }
+import ./helpers { Count, Drive, Kind, Wish, ideal, request_for, request_of, stock_list }
 import ./model { Figures }
 import ./power { Load }
 import ./request { Target }
@@ -23,38 +22,6 @@ fn expect_same_as_model(stock: Stock, request: Request, max_size: PartCount, len
   expect_as_good(found.best_of_each_size, by_size.filter_map(each => each.first()), stock, request)
 }
 
-table Kind  | line: Str {
-  small     | "10 5% 200ppm 1W"
-  precise   | "22 0.1% 10ppm 1/8W"
-  ideal     | "20 0% 0ppm 1/4W"
-  unrated   | "47 20% 0ppm"
-  film      | "100 1% 50ppm 1/4W"
-  wirewound | "100 10% 50ppm 5W"
-  trimmer   | "10M 1% 100ppm 1/10W"
-}
-
-type Count = Int where 0 <= it <= 4
-type Level = Int where 1 <= it <= 255
-type Wish = ohms(Level) | ratio(Level) | ratio_with_total(Level, Level, Level)
-type Drive = unloaded | volts(Level) | amps(Level)
-
-fn request_of(wish: Wish, drive: Drive) -> Request {
-  target: Target = match wish {
-    :ohms(ohms) => :resistance(Fraction(ohms))
-    :ratio(share) => :ratio(Fraction(share, 256), none)
-    :ratio_with_total(share, low, width) =>
-      :ratio(Fraction(share, 256), Bounds { low: Fraction(low), high: Fraction(low + width) })
-  }
-
-  load: Load? = match drive {
-    :unloaded => none
-    :volts(level) => Load.volts(Fraction(level, 10))
-    :amps(level) => Load.amps(Fraction(level, 500))
-  }
-
-  Request { ..request_for(target), load, temperatures: Temperatures { coldest: 0, hottest: 70 } }
-}
-
 test "finds what trying every circuit finds" (
   bins: [(Kind, Count); 3],
   wish: Wish,
@@ -63,8 +30,7 @@ test "finds what trying every circuit finds" (
   length: Length,
 ) {
   set_time_limit(120s)
-  drawer = stock.parse(bins.map(((kind, count)) => "{kind.line} {count}").join("\n"))
-  expect_same_as_model(drawer, request_of(wish, drive), max_size, length)
+  expect_same_as_model(stock.parse(stock_list(bins)), request_of(wish, drive), max_size, length)
 }
 
 test "finds what trying every circuit finds, where there are many batches of them" {

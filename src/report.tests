@@ -1,0 +1,211 @@
+// These tests read every line below the report's heading, and hold it against the model.
+import ./bounds { Bounds }
+import ./helpers { Count, Drive, Kind, Wish, request_of, stock_list }
+import ./model { Figures }
+import ./reader { Bench }
+import ./request { PartCount }
+import ./search
+import ./shortlist { Length }
+import ./stock { Part }
+
+// Returns what stands for each _ in `pattern`, or none if the line doesn't have that form.
+fn blanks(line: Str, pattern: Str) -> List<Text>? {
+  fixed = pattern.split('_').list()
+  var rest = try line.strip_prefix(fixed[0]), found = List<Text>()
+  for text in fixed[1..] {
+    if text.is_empty() { return found + ["{rest}"] }
+    (blank, after) = rest.cut_text(text)
+    found.push(blank)
+    rest = try after
+  }
+
+  if rest.is_empty() { found } else { none }
+}
+
+fn read(line: Str, pattern: Str) -> List<Text> {
+  blanks(line, pattern) else panic("expected {pattern}, but got {line}")
+}
+
+// With six digits, a figure is off by less than one part in 100,000.
+fn is_just_below(a: Fraction?, b: Fraction?) -> Bool {
+  (some(low), some(high)) = (a, b) else return false
+  low.is_at_most(high) and high.is_at_most(low.times(Fraction(100_001, 100_000)))
+}
+
+fn shows_error(text: Str, error: Fraction) -> Bool {
+  is_just_below(error, units.parse_percent(text))
+}
+
+fn shows_bounds(low: Str, high: Str, unit: Str, exact: Bounds) -> Bool {
+  is_just_below(units.parse_quantity(low, unit), exact.low)
+    and is_just_below(exact.high, units.parse_quantity(high, unit))
+}
+
+fn expected_verdict(figures: Figures, request: Request) -> Str {
+  if figures.error.is_at_most(request.within) { "meets" } else { "misses" }
+}
+
+fn shows_heat(line: Str, part: Part, watts: Fraction, bench: Bench) -> Bool {
+  pattern = if part.rating is none {
+    "_ takes up to _, and has no stated rating"
+  } else {
+    "_ takes up to _ of its _"
+  }
+
+  words = blanks(line, pattern) else return false
+  most = units.parse_quantity(words[1], "W") else return false
+  if part.rating is some(rating) {
+    limit = units.parse_quantity(words[2], "W") else return false
+    if not limit.equals(rating) or limit.is_below(most) { return false }
+  }
+
+  bench.part_named(words[0]) == part and is_just_below(watts, most)
+}
+
+fn expect_entry(section: Str, rank: Int, figures: Figures, bench: Bench, request: Request) {
+  is_divider = figures.circuit is :divider(_, _)
+  summary = read(section.lines()[0], "{rank}. ±_, _ the target: _ to _")
+  expect shows_error(summary[0], figures.error)
+  expect summary[1] == expected_verdict(figures, request)
+  expect shows_bounds(summary[2], summary[3], if is_divider { "" } else { "Ω" }, figures.value)
+
+  var lines = section.lines()[1..].map(line => line.trim_prefix("   "))
+  heat_lines = lines.split_off(lines.find_where(line => line.contains(" takes ")) else lines.size)
+  if is_divider {
+    total = read(lines.pop() else "", "_ to _ in total")
+    expect shows_bounds(total[0], total[1], "Ω", figures.total)
+  }
+
+  expect bench.read_diagram(lines) == model.wiring_of(figures.circuit)
+
+  // Equal parts that take the same power share a line.
+  parts = figures.circuit.parts()
+  watts = model.most_watts(figures.circuit, request)
+  heats = List.filled_by(watts.size, at => (parts[at], watts[at]))
+  expect heats.all(heat => heat_lines.any(line => shows_heat(line, heat.0, heat.1, bench)))
+  expect heat_lines.all(line => heats.any(heat => shows_heat(line, heat.0, heat.1, bench)))
+  expect Set.of(heat_lines.map(line => "{line}")).size == heat_lines.size
+}
+
+fn size_of(figures: Figures) -> Text {
+  size = figures.circuit.parts().size
+  if size == 1 { "1 part" } else { "{size} parts" }
+}
+
+fn expect_table(section: Str, by_size: [Figures], bench: Bench, request: Request) {
+  lines = section.lines().map(line => line.words().list().join(" "))
+  expect lines[0] == "The best of each size:" and lines.size == by_size.size + 1
+  for i, figures in by_size {
+    row = read(lines[i + 1], "{size_of(figures)} ±_ {expected_verdict(figures, request)} _")
+    expect shows_error(row[0], figures.error)
+    expect bench.read_formula(row[1]) == model.wiring_of(figures.circuit)
+  }
+}
+
+// Returns the loosest grade that lets `smaller` beat `larger`, and the least error that it gives.
+fn winning_grade(smaller: Figures, larger: Figures, request: Request) -> (Fraction, Fraction)? {
+  for percent in ["10", "5", "2", "1", "0.5", "0.25", "0.1", "0.05", "0.02", "0.01"] {
+    grade = units.parse_percent("{percent}%") else panic("it's a percentage")
+    upgrades = model.upgrades(smaller.circuit, grade)
+    ranked = model.ranked(upgrades.map(((_, circuit)) => model.figures_of(circuit, request)))
+    if ranked.first() is some(best) and best.error.is_below(larger.error) {
+      return (grade.reduced(), best.error)
+    }
+  }
+
+  none
+}
+
+// Takes the lines of one comparison from the front of `lines`.
+fn expect_comparison(
+  edit lines: List<Str>,
+  smaller: Figures,
+  larger: Figures,
+  bench: Bench,
+  request: Request,
+) {
+  said = read(lines.remove(0), "   From {size_of(smaller)} to {larger.circuit.parts().size}: _")[0]
+  has_tighter_parts = larger.circuit.parts()
+    .any(loosest => smaller.circuit.parts().all(part => part.tolerance.is_below(loosest.tolerance)))
+  if smaller.error.is_below(larger.error) and has_tighter_parts {
+    errors = read(said, "a tighter part from your stock wins, with ±_ against ±_%.")
+    expect shows_error(errors[0], smaller.error) and shows_error("{errors[1]}%", larger.error)
+  } else if smaller.error.is_at_most(larger.error) {
+    expect said == "another part doesn't help."
+  } else if winning_grade(smaller, larger, request) is some((grade, error)) {
+    errors = read(said, "a tighter part wins, with ±_ against ±_%.")
+    expect shows_error(errors[0], error) and shows_error("{errors[1]}%", larger.error)
+    purchase = read(lines.remove(0), "      Replace one _ with a _ part: _")
+    expect units.parse_percent(purchase[1])?.reduced() == grade
+    replaced = bench.part_named(purchase[0])
+    built =
+      Bench { ..bench, bought: Part { ..replaced, tolerance: grade } }.read_formula(purchase[2])
+    expect model.upgrades(smaller.circuit, grade).any(((part, circuit)) => {
+      figures = model.figures_of(circuit, request)
+      part == replaced
+        and model.wiring_of(circuit) == built
+        and figures.error == error
+        and figures.keeps_limits(request)
+    })
+  } else {
+    expect said == "another part wins. Tightening one part instead doesn't beat it."
+  }
+}
+
+fn expect_faithful(stock: Stock, request: Request, max_size: PartCount, length: Length) {
+  findings = search.find(stock, request, max_size, length)
+  best = findings.best.map(each => model.figures_of(each.circuit, request))
+  by_size = findings.best_of_each_size.map(each => model.figures_of(each.circuit, request))
+  is_met = best.any(figures => expected_verdict(figures, request) == "meets")
+  expect meets_target(findings, request) == is_met
+
+  text = write(findings, stock, request)
+  var sections = text.trim_suffix("\n").split_text("\n\n").map(section => section)
+  expect sections.remove(0).lines().size == 2
+  if best.is_empty() {
+    expect sections == ["Nothing can be built from this stock within its counts and these limits."]
+    return
+  }
+
+  bench = Bench { stock }
+  if not is_met {
+    expect sections.remove(0) == "Nothing meets the target. These come closest."
+  }
+
+  for i, figures in best {
+    expect_entry(sections.remove(0), i + 1, figures, bench, request)
+  }
+
+  expect_table(sections.remove(0), by_size, bench, request)
+  if by_size.size > 1 {
+    var lines = sections.remove(0).lines()
+    expect lines.remove(0) == "A tighter part, or another part?"
+    for i in 1..by_size.size {
+      expect_comparison(edit lines, by_size[i - 1], by_size[i], bench, request)
+    }
+
+    expect lines.is_empty()
+  }
+
+  expect sections.is_empty()
+}
+
+test "the report says all that was found, and all that it says is true" (
+  bins: [(Kind, Count); 4],
+  wish: Wish,
+  drive: Drive,
+  max_size: PartCount,
+  length: Length,
+) {
+  set_time_limit(120s)
+  expect_faithful(stock.parse(stock_list(bins)), request_of(wish, drive), max_size, length)
+}
+
+test "the report is true of a full drawer, where some parts look alike" {
+  set_time_limit(120s)
+  lines = stock_list(Kind.all.map(kind => (kind, 3)))
+  drawer = stock.parse("{lines}\n100 1% 25ppm 1/3W 2\n47 20% 0ppm 2W 1")
+  wish = each(Wish.ohms(47), Wish.ohms(123), Wish.ratio(128), Wish.ratio_with_total(77, 40, 200))
+  drive = each(Drive.unloaded, Drive.volts(90), Drive.amps(50))
+  expect_faithful(drawer, request_of(wish, drive), 4, 12)
+}
