@@ -1,5 +1,8 @@
 // These tests run the real main on a simulated machine.
 import server/scenarios { CommandResult, run_command, start_command }
+import ./helpers { Count, Drive, Kind, Wish, request_of, stock_list }
+import ./request { PartCount }
+import ./shortlist { Length }
 
 const drawer = """
   1k  1%   100ppm 1/4W x2
@@ -100,6 +103,49 @@ test "a stock from which nothing can be built" with scenarios {
   with_tool(() => {
     result = run_command("- --ohms 1k --load 1A", input: each("", "1k 1% 0ppm 1W 9"))
     expect result.exit_code == 1 and result.stdout.contains("Nothing can be built")
+  })
+}
+
+fn arguments_for(wish: Wish, drive: Drive) -> Text {
+  target = match wish {
+    :ohms(ohms) => "--ohms {ohms}"
+    :ratio(share) => "--ratio {share}/256"
+    :ratio_with_total(share, low, width) => "--ratio {share}/256 --total {low}..{low + width}"
+  }
+
+  match drive {
+    :unloaded => target
+    :volts(level) => "{target} --load {level * 100}mV"
+    :amps(level) => "{target} --load {level * 2}mA"
+  }
+}
+
+test "every option reaches the report, and the order of the stock's lines never matters" (
+  bins: [(Kind, Count); 4],
+  wish: Wish,
+  drive: Drive,
+  max_size: PartCount,
+  length: Length,
+) with scenarios {
+  set_time_limit(120s)
+  (stock, request) = (stock.parse(stock_list(bins)), request_of(wish, drive))
+  with_tool(() => {
+    arguments = "- {arguments_for(wish, drive)} --within 1% --parts {max_size} --top {length}"
+    result = run_command(arguments, input: stock_list(bins.reversed()))
+    if max_size == 1 and wish is not :ohms(_) {
+      expect result.exit_code == 2 and result.stdout == ""
+    } else {
+      text = report.write(search.find(stock, request, max_size, length), stock, request)
+      exit_code = if text.contains("meets the target: ") { 0 } else { 1 }
+      expect result == CommandResult { exit_code, stdout: text }
+    }
+  })
+}
+
+test "a range of temperatures may begin below zero" with scenarios {
+  with_tool(() => {
+    result = run_command("- --ohms 1k --temp -75..30", input: "1k 0% 100ppm 1")
+    expect result.stdout.contains("from -75 to 30 °C") and result.stdout.contains("990Ω to 1.01kΩ")
   })
 }
 

@@ -1,3 +1,5 @@
+import ./helpers { Count, Kind, part, stock_list }
+
 fn listing(text: Str) -> List<Text> {
   stock = parse(text)
   stock.bins.map(bin => "{stock.name(bin.part)} x{bin.count}")
@@ -10,6 +12,25 @@ test "a list may have comments, blank lines and parts with no rating" {
 
 test "lines for the same part add up, however they're spelled" {
   expect listing("4k7 1% 50ppm 1/4W 2\n4700 1.0% 50.0ppm 250mW 3") == ["4.7k 1% x5"]
+}
+
+test "a stock holds what its lines add up to, in the same order however they come" (
+  lines: List<(Kind, Count)>,
+) {
+  stock = parse(stock_list(lines))
+  counts = Kind.all.map(kind => lines.sum(((own, count)) => if own == kind { count } else { 0 }))
+  expect Kind.all.map(kind => stock.count_of(part(kind.line))) == counts
+  expect stock.bins.size == counts.count(count => count > 0)
+  expect parse(stock_list(lines.reversed())) == stock
+}
+
+test "each column is read into its own figure" {
+  expect part("4k7 0.5% 25ppm 1/8W") == Part {
+    ohms: Fraction(4700),
+    tolerance: Fraction(1, 200),
+    drift: Fraction(1, 40_000),
+    rating: Fraction(1, 8),
+  }
 }
 
 test "a part that has run out isn't in stock" { expect listing("1k 1% 50ppm 1W 0").is_empty() }

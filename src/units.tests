@@ -53,4 +53,26 @@ test "a printed bound is still a bound, and a close one" (top: Natural, bottom: 
   expect high.minus(low).is_at_most(ohms.times(Fraction(1, 100_000)))
 }
 
+type Exponent = Int where -40 <= it <= 40
+
+// Unlike the program's own reader, this takes any number of digits.
+fn value_of(text: Str) -> Fraction {
+  (whole, after_point) = text.cut('.')
+  places = after_point else ""
+  digits = Integer.parse_decimal("{whole}{places}") else panic("{text} isn't a decimal")
+  Fraction.whole(digits).times(Fraction.power_of_ten(-places.size))
+}
+
+test "a ratio's bounds are rounded outward too, at any scale" (
+  digits: Natural,
+  exponent: Exponent,
+  nudge: i8,
+) {
+  scale = Fraction.power_of_ten(exponent)
+  number = Fraction(digits).plus(Fraction(nudge, 1_000_000_000)).times(scale)
+  (low, high) = (value_of(decimal(number, :lower_bound)), value_of(decimal(number, :upper_bound)))
+  expect low.is_at_most(number) and number.is_at_most(high)
+  expect high.minus(low).is_at_most(number.times(Fraction(1, 100_000)))
+}
+
 test "no text makes the reader panic" (text: Text) { _ = parse_ohms(text) }
