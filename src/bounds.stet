@@ -1,9 +1,9 @@
 // The exact worst-case extremes of a part, a network and a divider.
-part proofs/bounds
+part proofs/bounds, proofs/extremes
 
 import ./fraction { Fraction, Positive }
 import ./network { Circuit, Join, Network }
-import ./physics { Built, Sample, divider_ratio, joined_ohms }
+import ./physics { Built, Sample, can_have_ohms, can_read, divider_ratio, joined_ohms }
 import ./rational { Rational, whole }
 import ./stock { Part }
 
@@ -55,6 +55,18 @@ pub fn of_part(part: Part, temperatures: Temperatures) -> Bounds {
     }
   }
 
+  claim every x: Rational {
+    if result.holds(x) { can_have_ohms(:part(part), temperatures, x) }
+  } by {
+    if result.holds(x) {
+      part_can_have(x, part, temperatures, worst_drift(part, temperatures).value())
+    }
+  }
+
+  claim result.holds(result.low.value()) and result.holds(result.high.value()) by {
+    ends_are_in_order(part, worst_drift(part, temperatures).value())
+  }
+
   one = Fraction(1)
   drift = worst_drift(part, temperatures)
   Bounds {
@@ -78,8 +90,16 @@ pub fn of_network(network: Network, temperatures: Temperatures) -> Bounds {
     if built.is_of(network, temperatures) { result.holds(built.ohms()) }
   }
 
+  claim can_have_ohms(network, temperatures, result.low.value())
+  claim can_have_ohms(network, temperatures, result.high.value())
+
   match network {
-    :part(part) => of_part(part, temperatures)
+    :part(part) => {
+      own = of_part(part, temperatures)
+      prove can_have_ohms(:part(part), temperatures, own.low.value())
+      prove can_have_ohms(:part(part), temperatures, own.high.value())
+      own
+    }
     :joined(join, first, second) => {
       a = of_network(first, temperatures)
       b = of_network(second, temperatures)
@@ -92,6 +112,24 @@ pub fn of_network(network: Network, temperatures: Temperatures) -> Bounds {
         }
       }
 
+      proof joined_can_have(
+        join,
+        first,
+        second,
+        temperatures,
+        a.low.value(),
+        b.low.value(),
+        both.low.value(),
+      )
+      proof joined_can_have(
+        join,
+        first,
+        second,
+        temperatures,
+        a.high.value(),
+        b.high.value(),
+        both.high.value(),
+      )
       both
     }
   }
@@ -110,6 +148,9 @@ pub fn of_circuit(circuit: Circuit, temperatures: Temperatures) -> Bounds {
     if built.is_of(circuit.whole(), temperatures) { result.holds(built.value_as(circuit)) }
   }
 
+  claim can_read(circuit, temperatures, result.low.value())
+  claim can_read(circuit, temperatures, result.high.value())
+
   match circuit {
     :resistor(network) => of_network(network, temperatures)
     :divider(top, bottom) => {
@@ -124,6 +165,22 @@ pub fn of_circuit(circuit: Circuit, temperatures: Temperatures) -> Bounds {
         }
       }
 
+      proof divider_can_read(
+        top,
+        bottom,
+        temperatures,
+        above.high.value(),
+        below.low.value(),
+        both.low.value(),
+      )
+      proof divider_can_read(
+        top,
+        bottom,
+        temperatures,
+        above.low.value(),
+        below.high.value(),
+        both.high.value(),
+      )
       both
     }
   }
@@ -133,6 +190,19 @@ pub fn of_circuit(circuit: Circuit, temperatures: Temperatures) -> Bounds {
 pub fn Bounds.error_from(self, target: Positive) -> Fraction {
   claim every x: Rational {
     if @holds(x) { x.is_near(target.value(), result.value()) }
+  }
+
+  claim every share: Rational {
+    if @low.value().is_near(target.value(), share)
+        and @high.value().is_near(target.value(), share) {
+      result.value().is_at_most(share)
+    }
+  } by {
+    if @low.value().is_near(target.value(), share)
+        and @high.value().is_near(target.value(), share) {
+      distance_is_needed(@low.value(), target.value(), share)
+      distance_is_needed(@high.value(), target.value(), share)
+    }
   }
 
   distance = fraction.larger(target.minus(@low), @high.minus(target))
@@ -162,6 +232,11 @@ pub fn Bounds.closest_to(self, value: Fraction) -> Positive {
 pub fn Bounds.is_inside(self, low: Fraction, high: Fraction) -> Bool {
   claim every x: Rational {
     if result and @holds(x) { x.is_between(low.value(), high.value()) }
+  }
+
+  claim if @low.value().is_between(low.value(), high.value())
+      and @high.value().is_between(low.value(), high.value()) {
+    result
   }
 
   low.is_at_most(@low) and @high.is_at_most(high)

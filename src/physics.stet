@@ -63,6 +63,13 @@ pub spec fn Built.ohms(self) -> Rational {
   }
 }
 
+// Whether some real parts give `network` exactly these ohms.
+pub spec fn can_have_ohms(network: Network, temperatures: Temperatures, ohms: Rational) -> Bool {
+  any built: Built {
+    built.is_of(network, temperatures) and built.ohms().equals(ohms)
+  }
+}
+
 pub spec fn divider_ratio(top: Rational, bottom: Rational) -> Rational {
   require top.is_positive(), bottom.is_positive()
 
@@ -75,6 +82,13 @@ pub spec fn Built.value_as(self, circuit: Circuit) -> Rational {
     divider_ratio(top.ohms(), bottom.ohms())
   } else {
     @ohms()
+  }
+}
+
+// Whether some real parts make a meter read exactly `value` from `circuit`.
+pub spec fn can_read(circuit: Circuit, temperatures: Temperatures, value: Rational) -> Bool {
+  any built: Built {
+    built.is_of(circuit.whole(), temperatures) and built.value_as(circuit).equals(value)
   }
 }
 

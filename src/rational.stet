@@ -52,6 +52,11 @@ pub proof fn order_is_transitive(a: Rational, b: Rational, c: Rational) {
   claim a.is_at_most(c)
 }
 
+pub proof fn equality_is_transitive(a: Rational, b: Rational, c: Rational) {
+  require a.equals(b), b.equals(c)
+  claim a.equals(c)
+}
+
 pub proof fn sum_grows(a: Rational, b: Rational, c: Rational, d: Rational) {
   require a.is_at_most(c), b.is_at_most(d)
   claim a.plus(b).is_at_most(c.plus(d))

@@ -1,9 +1,12 @@
 // What the designer asks for, and the rules that a circuit is judged by.
+part proofs/request
+
 import ./bounds { Bounds, Temperatures }
 import ./fraction { Fraction, Positive }
 import ./network { Circuit }
-import ./physics { Built }
+import ./physics { Built, can_read }
 import ./power { Heat, Load }
+import ./rational { Rational }
 import ./stock { Part, Stock }
 
 pub const max_parts = 4
@@ -43,6 +46,13 @@ pub spec fn Request.guarantees(self, circuit: Circuit, error: Fraction) -> Bool 
   }
 }
 
+// Whether `error` is the circuit's true worst case: it's guaranteed, and nothing less is.
+pub spec fn Request.is_worst_error(self, circuit: Circuit, error: Fraction) -> Bool {
+  @guarantees(circuit, error) and every other: Fraction {
+    if @guarantees(circuit, other) { error.value().is_at_most(other.value()) }
+  }
+}
+
 // Whether no part passes its rating, whichever real parts the circuit is built from.
 pub spec fn Request.is_safe(self, circuit: Circuit) -> Bool {
   every built: Built {
@@ -62,13 +72,29 @@ pub fn Request.bounds_of(self, circuit: Circuit) -> Bounds {
 
 // Returns the guaranteed worst-case error, as a share of the target.
 pub fn Request.error_of(self, circuit: Circuit) -> Fraction {
-  claim @guarantees(circuit, result)
+  claim @is_worst_error(circuit, result)
 
-  @bounds_of(circuit).error_from(@target.value())
+  extremes = @bounds_of(circuit)
+  prove every other: Fraction {
+    if @guarantees(circuit, other) {
+      extremes.low.value().is_near(@target.value().value(), other.value())
+        and extremes.high.value().is_near(@target.value().value(), other.value())
+    }
+  } by {
+    guarantee_covers(self, circuit, other, extremes.low.value())
+    guarantee_covers(self, circuit, other, extremes.high.value())
+  }
+
+  extremes.error_from(@target.value())
 }
 
 pub fn Request.is_met_by(self, circuit: Circuit) -> Bool {
-  claim if result { @guarantees(circuit, @within) }
+  claim result == @guarantees(circuit, @within) by {
+    if @guarantees(circuit, @within) {
+      guarantee_covers(self, circuit, @within, @bounds_of(circuit).low.value())
+      guarantee_covers(self, circuit, @within, @bounds_of(circuit).high.value())
+    }
+  }
 
   (low, high) = @target.window(@within)
   @bounds_of(circuit).is_inside(low, high)
