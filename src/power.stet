@@ -1,10 +1,10 @@
 // The most power that each part of a network can take, over all values that its parts may have.
-part proofs/power
+part proofs/power, proofs/peaks
 
 import ./bounds { Bounds, Temperatures }
 import ./fraction { Fraction, Positive }
 import ./network { Join, Network }
-import ./physics { Built, Draw, branch_amps, joined_ohms, watts }
+import ./physics { Built, Draw, branch_amps, can_have_ohms, joined_ohms, watts }
 import ./rational { Rational, whole }
 import ./stock { Part }
 
@@ -14,10 +14,33 @@ pub type Load = volts(Positive) | amps(Positive)
 // The most power that one of a network's parts can take.
 pub data Heat { part: Part, watts: Fraction }
 
+pub spec fn Heat.keeps_rating(self) -> Bool {
+  Draw { part: @part, watts: @watts.value() }.is_safe()
+}
+
 // Whether `heats` has the same parts as `draws`, in order, each with at least as much power.
 pub spec fn covers(heats: [Heat], draws: [Draw]) -> Bool {
   heats.size == draws.size and every i, draw in draws {
     draw.part == heats[i].part and draw.watts.is_at_most(heats[i].watts.value())
+  }
+}
+
+// Whether one of `draws` is by the same kind of part as `heat`, and is at least as much.
+pub spec fn reaches(draws: [Draw], heat: Heat) -> Bool {
+  any draw in draws {
+    draw.part == heat.part and heat.watts.value().is_at_most(draw.watts)
+  }
+}
+
+// Whether some real parts make `heat` happen.
+pub spec fn can_happen(
+  heat: Heat,
+  network: Network,
+  load: Load,
+  temperatures: Temperatures,
+) -> Bool {
+  any built: Built {
+    built.is_of(network, temperatures) and reaches(built.draws(built.amps_under(load)), heat)
   }
 }
 
@@ -57,6 +80,9 @@ fn Supply.shared_with(self, join: Join, neighbor: Bounds) -> Supply {
     }
   }
 
+  spec worst = if join == :series { neighbor.low.value() } else { neighbor.high.value() }
+  claim @passes_on(join, worst, result) by { worst_neighbor_passes_on(self, join, worst, result) }
+
   match (join, self) {
     (:series, :voltage(volts, ohms)) => :voltage(volts, ohms.plus(neighbor.low))
     (:series, :current(_)) => self
@@ -83,6 +109,9 @@ fn Supply.most_watts(self, part: Bounds) -> Fraction {
     }
   }
 
+  spec hottest = if self is :voltage(_, ohms) { part.closest_to(ohms) } else { part.high }
+  claim result.value() == watts(@amps_through(hottest.value()), hottest.value())
+
   match self {
     :current(amps) => amps.times(amps).times(part.high)
     :voltage(volts, ohms) => {
@@ -100,8 +129,18 @@ fn Supply.heat(self, network: Network, temperatures: Temperatures) -> List<Heat>
     }
   }
 
+  claim every heat in result { @can_cause(heat, network, temperatures) }
+
   match network {
-    :part(part) => [Heat { part, watts: @most_watts(bounds.of_part(part, temperatures)) }]
+    :part(part) => {
+      own = bounds.of_part(part, temperatures)
+      heat = Heat { part, watts: @most_watts(own) }
+      spec hottest = if self is :voltage(_, ohms) { own.closest_to(ohms) } else { own.high }
+      prove own.holds(hottest.value())
+      proof supply_delivers(self, hottest.value(), heat.watts.value())
+      proof part_can_cause(self, heat, temperatures, hottest.value())
+      [heat]
+    }
     :joined(join, first, second) => {
       first_bounds = bounds.of_network(first, temperatures)
       second_bounds = bounds.of_network(second, temperatures)
@@ -127,6 +166,16 @@ fn Supply.heat(self, network: Network, temperatures: Temperatures) -> List<Heat>
         }
       }
 
+      prove every heat in left { @can_cause(heat, network, temperatures) } by {
+        y = if join == :series { second_bounds.low } else { second_bounds.high }
+        branch_can_cause(self, to_first, heat, join, first, second, temperatures, y.value())
+      }
+
+      prove every heat in right { @can_cause(heat, network, temperatures) } by {
+        y = if join == :series { first_bounds.low } else { first_bounds.high }
+        branch_can_cause(self, to_second, heat, join, second, first, temperatures, y.value())
+      }
+
       left + right
     }
   }
@@ -137,6 +186,8 @@ pub fn worst_heat(network: Network, load: Load, temperatures: Temperatures) -> L
   claim every built: Built {
     if built.is_of(network, temperatures) { covers(result, built.draws(built.amps_under(load))) }
   }
+
+  claim every heat in result { can_happen(heat, network, load, temperatures) }
 
   supply: Supply = match load {
     :volts(volts) => :voltage(volts, Fraction(0))
@@ -150,6 +201,10 @@ pub fn worst_heat(network: Network, load: Load, temperatures: Temperatures) -> L
     if built.is_of(network, temperatures) { load_is_driven(supply, load, built) }
   }
 
+  prove every heat in heats { can_happen(heat, network, load, temperatures) } by {
+    load_can_cause(supply, load, heat, network, temperatures)
+  }
+
   heats
 }
 
@@ -157,6 +212,8 @@ pub fn Heat.is_within_rating(self) -> Bool {
   claim every draw: Draw {
     if result and draw.part == @part and draw.watts.is_at_most(@watts.value()) { draw.is_safe() }
   }
+
+  claim result == @keeps_rating()
 
   rating = @part.rating else return true
   @watts.is_at_most(rating)

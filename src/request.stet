@@ -4,8 +4,8 @@ part proofs/request
 import ./bounds { Bounds, Temperatures }
 import ./fraction { Fraction, Positive }
 import ./network { Circuit }
-import ./physics { Built, can_read }
-import ./power { Heat, Load }
+import ./physics { Built, Draw, can_read }
+import ./power { Heat, Load, can_happen }
 import ./rational { Rational }
 import ./stock { Part, Stock }
 
@@ -124,9 +124,16 @@ fn Request.has_allowed_total(self, circuit: Circuit) -> Bool {
 }
 
 fn Request.keeps_ratings(self, circuit: Circuit) -> Bool {
-  claim if result { @is_safe(circuit) }
+  claim result == @is_safe(circuit)
 
-  @heat_of(circuit).all(heat => heat.is_within_rating())
+  heats = @heat_of(circuit)
+  prove every heat in heats {
+    if @is_safe(circuit) { heat.keeps_rating() }
+  } by {
+    if @is_safe(circuit) and @load is some(load) { safety_covers(self, circuit, load, heat) }
+  }
+
+  heats.all(heat => heat.is_within_rating())
 }
 
 // Returns true if `circuit` may be suggested, whether or not it meets the target.

@@ -105,6 +105,23 @@ proof fn demand_is_exact(x: Rational, y: Rational, amps: Rational, ohms: Rationa
   rational.factors_regroup(amps, share, seen, total)
 }
 
+proof fn supply_is_exact(x: Rational, high: Rational, own: Rational, ohms: Rational) {
+  require x.is_positive(), high.is_positive(), ohms.top >= 0
+
+  spec share = high.over(ohms.plus(high))
+  claim own.times(x.plus(ohms.times(share)))
+    .equals(demand(own, x.plus(ohms), x.times(ohms), high).times(share))
+
+  seen = x.plus(ohms).plus(x.times(ohms).over(high))
+  tops_of_supply(x, high, ohms, share.top, seen.top, x.plus(ohms.times(share)).top)
+  rational.common_factor_cancels(
+    x.plus(ohms.times(share)),
+    seen.times(share),
+    x.bottom * ohms.bottom * high.top,
+  )
+  rational.factors_regroup(own, seen, share, x.plus(ohms.times(share)))
+}
+
 proof fn parallel_is_driven_by_voltage(
   x: Rational,
   y: Rational,
@@ -123,14 +140,7 @@ proof fn parallel_is_driven_by_voltage(
   needed = amps.times(joined_ohms(:parallel, x, y).plus(ohms))
   demand_is_exact(x, y, amps, ohms)
   highest_neighbor_demands_least(own, x.plus(ohms), x.times(ohms), y, high, needed, volts)
-  seen = x.plus(ohms).plus(x.times(ohms).over(high))
-  tops_of_supply(x, high, ohms, share.top, seen.top, x.plus(ohms.times(share)).top)
-  rational.common_factor_cancels(
-    x.plus(ohms.times(share)),
-    seen.times(share),
-    x.bottom * ohms.bottom * high.top,
-  )
-  rational.factors_regroup(own, seen, share, x.plus(ohms.times(share)))
+  supply_is_exact(x, high, own, ohms)
   scaling_keeps_limit(
     demand(own, x.plus(ohms), x.times(ohms), high),
     volts,
