@@ -61,7 +61,7 @@ test "an upgrade changes one part, and keeps every rating" (ohms: Level, volts: 
     load: :volts(Fraction(volts, 32)),
   }
 
-  by_size = search.find(stock.parse(lines), request, 4, 1).best_of_each_size
+  by_size = search.find(stock.parse(lines), request, 1).best_of_each_size
   for i in 1..by_size.size {
     :buy_tighter(upgrade) = compare(by_size[i - 1], by_size[i], request) else continue
     (before, after) = (by_size[i - 1].circuit.parts(), upgrade.circuit.parts())

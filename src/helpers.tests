@@ -3,7 +3,7 @@ import ./bounds { Bounds, Temperatures }
 import ./fraction { Fraction }
 import ./network { Circuit, Join, Network }
 import ./power { Load }
-import ./request { Request, Target }
+import ./request { PartCount, Request, Target }
 import ./stock { Part }
 
 // Takes a line of a stock list without its count.
@@ -14,13 +14,14 @@ pub fn ideal(ohms: Str) -> Network { one("{ohms} 0% 0ppm") }
 pub fn series(a: Network, b: Network) -> Network { :joined(:series, a, b) }
 pub fn parallel(a: Network, b: Network) -> Network { :joined(:parallel, a, b) }
 
-// Asks for `target` within 1%, at 25 °C and with no load.
+// Asks for `target` within 1%, at 25 °C, with no load and up to four parts.
 pub fn request_for(target: Target) -> Request {
   Request {
     target,
     within: Fraction(1, 100),
     temperatures: Temperatures { coldest: 25, hottest: 25 },
     load: none,
+    max_parts: 4,
   }
 }
 
@@ -76,7 +77,7 @@ pub fn stock_list(bins: [(Kind, Count)]) -> Text {
   bins.map(((kind, count)) => "{kind.line} {count}").join("\n")
 }
 
-pub fn request_of(wish: Wish, drive: Drive) -> Request {
+pub fn request_of(wish: Wish, drive: Drive, max_parts: PartCount = 4) -> Request {
   target: Target = match wish {
     :ohms(ohms) => :resistance(Fraction(ohms))
     :ratio(share) => :ratio(Fraction(share, 256), none)
@@ -90,5 +91,10 @@ pub fn request_of(wish: Wish, drive: Drive) -> Request {
     :amps(level) => Load.amps(Fraction(level, 500))
   }
 
-  Request { ..request_for(target), load, temperatures: Temperatures { coldest: 0, hottest: 70 } }
+  Request {
+    ..request_for(target),
+    load,
+    max_parts,
+    temperatures: Temperatures { coldest: 0, hottest: 70 },
+  }
 }

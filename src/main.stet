@@ -37,7 +37,7 @@ fn main() -> u8 {
     return io.report(2, "respick: {system.unquoted_line(e.message)}")
   }
 
-  findings = search.find(stock, request, options.parts, options.top)
+  findings = search.find(stock, request, options.top)
   io.with_stdout(print => print(report.write(findings, stock, request))) catch e {
     return io.report(3, "respick: the output is incomplete: {e}")
   }

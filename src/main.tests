@@ -128,14 +128,14 @@ test "every option reaches the report, and the order of the stock's lines never 
   length: Length,
 ) with scenarios {
   set_time_limit(120s)
-  (stock, request) = (stock.parse(stock_list(bins)), request_of(wish, drive))
+  (stock, request) = (stock.parse(stock_list(bins)), request_of(wish, drive, max_size))
   with_tool(() => {
     arguments = "- {arguments_for(wish, drive)} --within 1% --parts {max_size} --top {length}"
     result = run_command(arguments, input: stock_list(bins.reversed()))
     if max_size == 1 and wish is not :ohms(_) {
       expect result.exit_code == 2 and result.stdout == ""
     } else {
-      text = report.write(search.find(stock, request, max_size, length), stock, request)
+      text = report.write(search.find(stock, request, length), stock, request)
       exit_code = if text.contains("meets the target: ") { 0 } else { 1 }
       expect result == CommandResult { exit_code, stdout: text }
     }

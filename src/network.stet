@@ -14,9 +14,19 @@ pub spec fn Network.uses_of(self, part: Part) -> Int {
   }
 }
 
+pub spec fn Network.size(self) -> Int {
+  claim result >= 1
+
+  match self {
+    :part(_) => 1
+    :joined(_, first, second) => first.size() + second.size()
+  }
+}
+
 // Returns the parts from left to right.
 pub fn Network.parts(self) -> List<Part> {
   claim every kind: Part { result.count(each => each == kind) == @uses_of(kind) }
+  claim result.size == @size()
 
   match self {
     :part(part) => [part]

@@ -85,10 +85,13 @@ fn Options.target(self) -> Target {
 }
 
 pub fn Options.request(self) -> Request {
+  claim if succeeds { result.max_parts == @parts }
+
   Request {
     target: @target(),
     within: units.parse_percent(@within) else fail Mistake.within,
     temperatures: parse_temperatures(@temp) else fail Mistake.temp,
     load: if @load is some(text) { parse_load(text) else fail Mistake.load } else { none },
+    max_parts: @parts,
   }
 }

@@ -152,8 +152,8 @@ fn expect_comparison(
   }
 }
 
-fn expect_faithful(stock: Stock, request: Request, max_size: PartCount, length: Length) {
-  findings = search.find(stock, request, max_size, length)
+fn expect_faithful(stock: Stock, request: Request, length: Length) {
+  findings = search.find(stock, request, length)
   best = findings.best.map(each => model.figures_of(each.circuit, request))
   by_size = findings.best_of_each_size.map(each => model.figures_of(each.circuit, request))
   is_met = best.any(figures => expected_verdict(figures, request) == "meets")
@@ -198,7 +198,7 @@ test "the report says all that was found, and all that it says is true" (
   length: Length,
 ) {
   set_time_limit(120s)
-  expect_faithful(stock.parse(stock_list(bins)), request_of(wish, drive), max_size, length)
+  expect_faithful(stock.parse(stock_list(bins)), request_of(wish, drive, max_size), length)
 }
 
 test "the report is true of a full drawer, where some parts look alike" {
@@ -207,5 +207,5 @@ test "the report is true of a full drawer, where some parts look alike" {
   drawer = stock.parse("{lines}\n100 1% 25ppm 1/3W 2\n47 20% 0ppm 2W 1")
   wish = each(Wish.ohms(47), Wish.ohms(123), Wish.ratio(128), Wish.ratio_with_total(77, 40, 200))
   drive = each(Drive.unloaded, Drive.volts(90), Drive.amps(50))
-  expect_faithful(drawer, request_of(wish, drive), 4, 12)
+  expect_faithful(drawer, request_of(wish, drive), 12)
 }

@@ -4,14 +4,12 @@ part proofs/request
 import ./bounds { Bounds, Temperatures }
 import ./fraction { Fraction, Positive }
 import ./network { Circuit }
-import ./physics { Built, Draw, can_read }
+import ./physics { Built, Draw, can_have_ohms, can_read }
 import ./power { Heat, Load, can_happen }
 import ./rational { Rational }
 import ./stock { Part, Stock }
 
-pub const max_parts = 4
-
-pub type PartCount = Int where 1 <= it <= max_parts
+pub type PartCount = Int where 1 <= it <= 4
 
 pub type Target =
   | resistance(ohms: Positive)
@@ -22,6 +20,7 @@ pub data Request {
   within: Fraction,  // The error that's allowed, as a share of the target.
   temperatures: Temperatures,
   load: Load?,
+  max_parts: PartCount,
 }
 
 pub fn Target.value(self) -> Positive {
@@ -64,6 +63,23 @@ pub spec fn Request.is_safe(self, circuit: Circuit) -> Bool {
 
 pub spec fn can_be_built(circuit: Circuit, stock: Stock) -> Bool {
   every part: Part { circuit.whole().uses_of(part) <= stock.count_of(part) }
+}
+
+// Whether a divider's total resistance is in its range, whichever real parts it's built from.
+pub spec fn Request.keeps_total(self, circuit: Circuit) -> Bool {
+  :ratio(_, some(limits)) = @target else return true
+  every built: Built {
+    if built.is_of(circuit.whole(), @temperatures) { limits.holds(built.ohms()) }
+  }
+}
+
+// Whether it's the kind of circuit that was asked for, with no more parts than were allowed.
+pub spec fn Request.fits(self, circuit: Circuit) -> Bool {
+  (circuit is :divider(_, _)) == (@target is :ratio(_, _)) and circuit.whole().size() <= @max_parts
+}
+
+pub spec fn Request.keeps_limits(self, circuit: Circuit) -> Bool {
+  @fits(circuit) and @keeps_total(circuit) and @is_safe(circuit)
 }
 
 pub fn Request.bounds_of(self, circuit: Circuit) -> Bounds {
@@ -118,7 +134,20 @@ fn is_in_stock(circuit: Circuit, stock: Stock) -> Bool {
   parts.all(part => parts.count(other => other == part) <= stock.count_of(part))
 }
 
+fn Request.has_allowed_shape(self, circuit: Circuit) -> Bool {
+  claim result == @fits(circuit)
+
+  (circuit is :divider(_, _)) == (@target is :ratio(_, _)) and circuit.parts().size <= @max_parts
+}
+
 fn Request.has_allowed_total(self, circuit: Circuit) -> Bool {
+  claim result == @keeps_total(circuit) by {
+    if @keeps_total(circuit) and @target is :ratio(_, some(limits)) {
+      total_covers(self, circuit, limits, @total_of(circuit).low.value())
+      total_covers(self, circuit, limits, @total_of(circuit).high.value())
+    }
+  }
+
   :ratio(_, some(limits)) = @target else return true
   @total_of(circuit).is_inside(limits.low, limits.high)
 }
@@ -138,7 +167,10 @@ fn Request.keeps_ratings(self, circuit: Circuit) -> Bool {
 
 // Returns true if `circuit` may be suggested, whether or not it meets the target.
 pub fn Request.allows(self, circuit: Circuit, stock: Stock) -> Bool {
-  claim if result { can_be_built(circuit, stock) and @is_safe(circuit) }
+  claim result == (can_be_built(circuit, stock) and @keeps_limits(circuit))
 
-  is_in_stock(circuit, stock) and @has_allowed_total(circuit) and @keeps_ratings(circuit)
+  @has_allowed_shape(circuit)
+    and is_in_stock(circuit, stock)
+    and @has_allowed_total(circuit)
+    and @keeps_ratings(circuit)
 }

@@ -37,3 +37,17 @@ test "both extremes of a divider's total have to be in its range" {
   request = request_for(:ratio(Fraction(1, 2), total))
   expect request.allows(:divider(leg, leg), stock.parse("1k 1% 0ppm 2")) == is_allowed
 }
+
+test "a circuit has to be of the kind that was asked for, and have no more parts than allowed" {
+  (drawer, a) = (stock.parse("1k 0% 0ppm 9"), ideal("1k"))
+  resistance = Request { ..request_for(:resistance(Fraction(1, 2))), max_parts: 2 }
+  ratio = Request { ..resistance, target: :ratio(Fraction(1, 2), none) }
+  circuits = [
+    Circuit.resistor(series(a, a)),
+    :divider(a, a),
+    :resistor(series(a, series(a, a))),
+    :divider(a, series(a, a)),
+  ]
+  expect circuits.map(circuit => resistance.allows(circuit, drawer)) == [true, false, false, false]
+  expect circuits.map(circuit => ratio.allows(circuit, drawer)) == [false, true, false, false]
+}

@@ -126,8 +126,8 @@ fn Search.judge_waiting(edit self) {
   }
 }
 
-// Finds the best `length` circuits of at most `max_size` parts.
-pub fn find(stock: Stock, request: Request, max_size: PartCount, length: Length) -> Findings {
+// Finds the best `length` circuits.
+pub fn find(stock: Stock, request: Request, length: Length) -> Findings {
   claim every suggestion in result.best { suggestion.is_sound(stock, request) }
   claim every suggestion in result.best_of_each_size { suggestion.is_sound(stock, request) }
   claim is_ranked(result.best)
@@ -138,7 +138,7 @@ pub fn find(stock: Stock, request: Request, max_size: PartCount, length: Length)
   }
 
   var overall = Shortlist(stock, request, length), best_of_each_size = List<Suggestion>()
-  for size in 1..=max_size {
+  for size in 1..=request.max_parts {
     var search = Search(Shortlist(stock, request, length))
     search.run(catalogs, size)
     for suggestion in search.shortlist.best { overall.offer(suggestion.circuit) }

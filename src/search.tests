@@ -14,9 +14,10 @@ fn expect_as_good(found: [Suggestion], expected: [Figures], stock: Stock, reques
   expect Set.of(found.map(each => model.wiring_of(each.circuit))).size == found.size
 }
 
-fn expect_same_as_model(stock: Stock, request: Request, max_size: PartCount, length: Length) {
-  by_size = List.filled_by(max_size, i => model.best_of_size(i + 1, stock, request, length))
-  found = find(stock, request, max_size, length)
+fn expect_same_as_model(stock: Stock, request: Request, length: Length) {
+  by_size =
+    List.filled_by(request.max_parts, i => model.best_of_size(i + 1, stock, request, length))
+  found = find(stock, request, length)
   best = model.ranked(by_size.flat_map(each => each))
   expect_as_good(found.best, best.first_items(length), stock, request)
   expect_as_good(found.best_of_each_size, by_size.filter_map(each => each.first()), stock, request)
@@ -30,7 +31,7 @@ test "finds what trying every circuit finds" (
   length: Length,
 ) {
   set_time_limit(120s)
-  expect_same_as_model(stock.parse(stock_list(bins)), request_of(wish, drive), max_size, length)
+  expect_same_as_model(stock.parse(stock_list(bins)), request_of(wish, drive, max_size), length)
 }
 
 test "finds what trying every circuit finds, where there are many batches of them" {
@@ -41,7 +42,7 @@ test "finds what trying every circuit finds, where there are many batches of the
     (Wish.ohms(50), Drive.volts(90)),
     (Wish.ratio_with_total(77, 40, 200), Drive.amps(50)),
   )
-  expect_same_as_model(drawer, request_of(wish, drive), 4, 8)
+  expect_same_as_model(drawer, request_of(wish, drive), 8)
 }
 
 // With one tolerance, every network has the same spread, so all that have the same ratio tie.
@@ -50,12 +51,12 @@ test "finds what trying every circuit finds, where the list ends among many that
   tolerance = each("0%", "1%")
   drawer = stock.parse(["10", "20", "30", "60"].map(ohms => "{ohms} {tolerance} 0ppm 4").join("\n"))
   target = each(Target.ratio(Fraction(1, 2), none), Target.resistance(Fraction(25)))
-  expect_same_as_model(drawer, request_for(target), 4, each(1, 20))
+  expect_same_as_model(drawer, request_for(target), each(1, 20))
 }
 
 test "lists each of the 100 networks that four different parts can make, once" {
   drawer = stock.parse("1 0% 0ppm 1\n2 0% 0ppm 1\n3 0% 0ppm 1\n5 0% 0ppm 1")
-  found = find(drawer, request_for(:resistance(Fraction(2))), 4, 100)
+  found = find(drawer, request_for(:resistance(Fraction(2))), 100)
   expect [1, 2, 3, 4].map(size => found.best.count(each => each.circuit.parts().size == size))
     == [4, 12, 32, 52]
 }
@@ -63,7 +64,7 @@ test "lists each of the 100 networks that four different parts can make, once" {
 test "tells apart circuits that floats can't" {
   drawer = stock.parse(List.filled_by(9, i => "1.0000000000000000000{i + 1} 0% 0ppm 1").join("\n"))
   target = Fraction(1).plus(Fraction.power_of_ten(-20).times(Fraction(7)))
-  found = find(drawer, request_for(:resistance(target)), 4, 1)
+  found = find(drawer, request_for(:resistance(target)), 1)
   expect found.best[0].circuit == :resistor(ideal("1.00000000000000000007"))
 }
 
@@ -75,7 +76,7 @@ test "a part that's exactly at its rating is found, and one just past it isn't" 
     load: :amps(Fraction(1, 10).plus(excess)),
   }
 
-  found = find(drawer, request, 4, 5)
+  found = find(drawer, request, 5)
   expect found.best.count(each => not (each.circuit.whole() is :joined(:parallel, _, _))) == count
 }
 
@@ -86,5 +87,5 @@ test "finds what trying every circuit finds, with the most extreme numbers that 
   target = each(Target.resistance(most), Target.resistance(least), Target.ratio(least, none))
   strength = each(most, least)
   load = each(Load.volts(strength), Load.amps(strength))
-  expect_same_as_model(drawer, Request { ..request_for(target), load }, 4, 3)
+  expect_same_as_model(drawer, Request { ..request_for(target), load }, 3)
 }

@@ -9,10 +9,10 @@ pub type Length = Int where 1 <= it <= 100
 
 pub data Suggestion { circuit: Circuit, error: Fraction }
 
-// The parts are in stock, none can overheat, and the error is the true worst case.
+// The parts are in stock, every limit is kept, and the error is the true worst case.
 pub spec fn Suggestion.is_sound(self, stock: Stock, request: Request) -> Bool {
   can_be_built(@circuit, stock)
-    and request.is_safe(@circuit)
+    and request.keeps_limits(@circuit)
     and request.is_worst_error(@circuit, @error)
 }
 

@@ -92,6 +92,9 @@ pub fn parse(text: Str) -> Stock {
 
 pub fn Stock.count_of(self, part: Part) -> Int {
   claim result == 0 or any bin in @bins { bin.part == part and bin.count == result }
+  claim every bin in @bins {
+    if bin.part == part { result > 0 }
+  }
 
   @bins.first_where(bin => bin.part == part)?.count else 0
 }

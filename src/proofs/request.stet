@@ -32,3 +32,17 @@ proof fn safety_covers(request: Request, circuit: Circuit, load: Load, heat: Hea
     }
   }
 }
+
+proof fn total_covers(request: Request, circuit: Circuit, limits: Bounds, ohms: Rational) {
+  require request.keeps_total(circuit), request.target is :ratio(_, some(own)) and own == limits
+  require can_have_ohms(circuit.whole(), request.temperatures, ohms)
+  claim limits.holds(ohms)
+
+  bounds.reading_is_between(
+    :resistor(circuit.whole()),
+    request.temperatures,
+    ohms,
+    limits.low.value(),
+    limits.high.value(),
+  )
+}
