@@ -5,7 +5,7 @@ import ./estimate { Span, Supply }
 import ./frame { Frame, Layer, Link }
 import ./network { Join }
 import ./request { PartCount, Request }
-import ./shortlist { Length, Shortlist, Suggestion, is_ranked }
+import ./shortlist { Length, Shortlist, Suggestion, has_no_repeats, is_ranked }
 import ./stock { Stock }
 
 // Exact arithmetic is slow, so candidates wait until there are this many. The most promising is
@@ -131,6 +131,7 @@ pub fn find(stock: Stock, request: Request, length: Length) -> Findings {
   claim every suggestion in result.best { suggestion.is_sound(stock, request) }
   claim every suggestion in result.best_of_each_size { suggestion.is_sound(stock, request) }
   claim is_ranked(result.best)
+  claim has_no_repeats(result.best)
 
   catalogs = Catalogs {
     singles: Catalog.of_singles(stock, request.temperatures),

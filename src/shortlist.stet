@@ -22,6 +22,12 @@ pub spec fn is_ranked(suggestions: [Suggestion]) -> Bool {
   }
 }
 
+pub spec fn has_no_repeats(suggestions: [Suggestion]) -> Bool {
+  every i, a in suggestions {
+    every j, b in suggestions { i == j or not a.circuit.is_same_as(b.circuit) }
+  }
+}
+
 pub type Shortlist {
   pub readonly stock: Stock,
   pub readonly request: Request,
@@ -30,6 +36,7 @@ pub type Shortlist {
 }
   claim every suggestion in @best { suggestion.is_sound(@stock, @request) }
   claim is_ranked(@best)
+  claim has_no_repeats(@best)
 
 pub fn Shortlist.new(take stock: Stock, take request: Request, length: Length) -> Shortlist {
   Shortlist { stock, request, length, best: [] }
