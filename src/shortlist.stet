@@ -16,10 +16,15 @@ pub spec fn Suggestion.is_sound(self, stock: Stock, request: Request) -> Bool {
     and request.is_worst_error(@circuit, @error)
 }
 
+// Whether its error is less than the other's, or is the same and it has no more parts.
+pub spec fn Suggestion.may_precede(self, other: Suggestion) -> Bool {
+  (own, others) = (@error.value(), other.error.value())
+  own.is_at_most(others)
+    and (not own.equals(others) or @circuit.whole().size() <= other.circuit.whole().size())
+}
+
 pub spec fn is_ranked(suggestions: [Suggestion]) -> Bool {
-  every i in 1..suggestions.size {
-    suggestions[i - 1].error.value().is_at_most(suggestions[i].error.value())
-  }
+  every i in 1..suggestions.size { suggestions[i - 1].may_precede(suggestions[i]) }
 }
 
 pub spec fn has_no_repeats(suggestions: [Suggestion]) -> Bool {
@@ -45,11 +50,7 @@ pub fn Shortlist.new(take stock: Stock, take request: Request, length: Length) -
 // Of two with the same error, the one with fewer parts wins, and then the one that draws less
 // current.
 fn outranks(a: Suggestion, b: Suggestion, request: Request) -> Bool {
-  claim if result {
-    a.error.value().is_at_most(b.error.value())
-  } else {
-    b.error.value().is_at_most(a.error.value())
-  }
+  claim if result { a.may_precede(b) } else { b.may_precede(a) }
 
   if not a.error.equals(b.error) { return a.error.is_below(b.error) }
   (a_size, b_size) = (a.circuit.parts().size, b.circuit.parts().size)
@@ -61,7 +62,7 @@ pub fn Shortlist.offer(edit self, take circuit: Circuit) {
   offered = Suggestion { error: @request.error_of(circuit), circuit }
   var place = @best.size
   while place > 0 and outranks(offered, @best[place - 1], @request) {
-    invariant place == @best.size or offered.error.value().is_at_most(@best[place].error.value())
+    invariant place == @best.size or offered.may_precede(@best[place])
 
     place -= 1
   }
