@@ -1,6 +1,11 @@
 // Compares two ways to improve a circuit: adding another part, and using a tighter one.
+part proofs/advice
+
+import ./bounds { Temperatures }
 import ./fraction { Fraction }
 import ./network { Circuit, Network }
+import ./physics { Built, Sample, branch_amps }
+import ./rational { Rational }
 import ./request { Request }
 import ./shortlist { Suggestion }
 import ./stock { Part }
@@ -17,8 +22,44 @@ pub type Advice =
   | buy_tighter(Upgrade)  // The larger circuit is better, but not once a part is upgraded.
   | add_part              // No single upgrade beats the larger circuit.
 
+// Whether `bought` is `replaced` with a tighter `tolerance`, and is otherwise the same.
+pub spec fn is_tighter_version(bought: Part, replaced: Part, tolerance: Fraction) -> Bool {
+  bought.ohms == replaced.ohms
+    and bought.drift == replaced.drift
+    and bought.rating == replaced.rating
+    and bought.tolerance == tolerance
+    and not replaced.tolerance.value().is_at_most(tolerance.value())
+}
+
+// Whether `after` is `before` with one `replaced` tightened, and no other change.
+pub spec fn tightens_one(
+  before: Network,
+  after: Network,
+  replaced: Part,
+  tolerance: Fraction,
+) -> Bool {
+  match before {
+    :part(part) => part == replaced
+      and after is :part(bought)
+      and is_tighter_version(bought, replaced, tolerance)
+    :joined(join, a, b) => after is :joined(own, c, d)
+      and own == join
+      and ((tightens_one(a, c, replaced, tolerance) and b == d)
+        or (a == c and tightens_one(b, d, replaced, tolerance)))
+  }
+}
+
+// Whether this is what buying one part would make of `circuit`, with its true error.
+pub spec fn Upgrade.is_of(self, circuit: Circuit, request: Request) -> Bool {
+  (@circuit is :divider(_, _)) == (circuit is :divider(_, _))
+    and tightens_one(circuit.whole(), @circuit.whole(), @replaced, @tolerance)
+    and request.is_worst_error(@circuit, @error)
+}
+
 // Replaces the part at `position`, counting from the left. There may be none there.
 fn with_part_at(network: Network, position: Int, part: Part) -> Network {
+  claim result == with_part(network, position, part)
+
   match network {
     :part(_) => if position == 0 { :part(copy part) } else { network }
     :joined(join, first, second) => :joined(
@@ -30,6 +71,9 @@ fn with_part_at(network: Network, position: Int, part: Part) -> Network {
 }
 
 fn replacing(circuit: Circuit, position: Int, part: Part) -> Circuit {
+  claim (result is :divider(_, _)) == (circuit is :divider(_, _))
+  claim result.whole() == with_part(circuit.whole(), position, part)
+
   match circuit {
     :resistor(network) => :resistor(with_part_at(network, position, part))
     :divider(top, bottom) => :divider(
@@ -39,15 +83,18 @@ fn replacing(circuit: Circuit, position: Int, part: Part) -> Circuit {
   }
 }
 
-// Returns each way to tighten one of the circuit's parts to `tolerance`. That only narrows the
-// part's bounds, so every rating and limit that the circuit kept still holds.
+// Returns each way to tighten one of the circuit's parts to `tolerance`.
 fn upgrades(circuit: Circuit, tolerance: Fraction, request: Request) -> List<Upgrade> {
-  claim every upgrade in result { request.guarantees(upgrade.circuit, upgrade.error) }
+  claim every upgrade in result {
+    upgrade.is_of(circuit, request) and upgrade.tolerance == tolerance
+  }
 
   var found = List<Upgrade>()
   for position, replaced in circuit.parts() {
     if not tolerance.is_below(replaced.tolerance) { continue }
-    upgraded = replacing(circuit, position, Part { ..replaced, tolerance: copy tolerance })
+    bought = Part { ..replaced, tolerance: copy tolerance }
+    upgraded = replacing(circuit, position, bought)
+    proof replacing_tightens_one(circuit.whole(), position, bought, tolerance)
     found.push(Upgrade {
       replaced,
       tolerance,
@@ -61,6 +108,10 @@ fn upgrades(circuit: Circuit, tolerance: Fraction, request: Request) -> List<Upg
 
 // Looser parts cost less, so this returns the best upgrade of the loosest grade that's enough.
 fn cheapest_upgrade(circuit: Circuit, error_to_beat: Fraction, request: Request) -> Upgrade? {
+  claim if result is some(upgrade) {
+    upgrade.is_of(circuit, request) and upgrade.error.is_below(error_to_beat)
+  }
+
   for grade in grades {
     var options = upgrades(circuit, Fraction(grade, 10_000).reduced(), request)
     options.sort_with((a, b) => a.error.is_below(b.error))
@@ -80,7 +131,15 @@ fn loosest_tolerance(circuit: Circuit) -> Fraction {
 pub fn compare(smaller: Suggestion, larger: Suggestion, request: Request) -> Advice {
   claim if result is :use_tighter_stock { smaller.error.is_below(larger.error) }
   claim if result is :buy_tighter(upgrade) {
-    upgrade.error.is_below(larger.error) and request.guarantees(upgrade.circuit, upgrade.error)
+    upgrade.is_of(smaller.circuit, request) and upgrade.error.is_below(larger.error)
+  }
+
+  claim if result is :buy_tighter(upgrade) and request.keeps_limits(smaller.circuit) {
+    request.keeps_limits(upgrade.circuit)
+  } by {
+    if result is :buy_tighter(upgrade) and request.keeps_limits(smaller.circuit) {
+      upgrade_keeps_limits(upgrade, smaller.circuit, request)
+    }
   }
 
   if larger.error.is_below(smaller.error) {

@@ -16,6 +16,17 @@ pub spec fn Network.uses_of(self, part: Part) -> Int {
   }
 }
 
+pub spec fn Network.part_at(self, position: Int) -> Part {
+  match self {
+    :part(part) => part
+    :joined(_, first, second) => if position < first.size() {
+      first.part_at(position)
+    } else {
+      second.part_at(position - first.size())
+    }
+  }
+}
+
 pub spec fn Network.size(self) -> Int {
   claim result >= 1
 
@@ -74,6 +85,7 @@ pub spec fn Circuit.is_same_as(self, other: Circuit) -> Bool {
 pub fn Network.parts(self) -> List<Part> {
   claim every kind: Part { result.count(each => each == kind) == @uses_of(kind) }
   claim result.size == @size()
+  claim every position, part in result { part == @part_at(position) }
 
   match self {
     :part(part) => [part]

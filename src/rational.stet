@@ -57,6 +57,11 @@ pub proof fn equality_is_transitive(a: Rational, b: Rational, c: Rational) {
   claim a.equals(c)
 }
 
+pub proof fn wider_limit_holds(a: Rational, limit: Rational, wider: Rational) {
+  require a.is_within(limit), limit.is_at_most(wider)
+  claim a.is_within(wider)
+}
+
 pub proof fn sum_grows(a: Rational, b: Rational, c: Rational, d: Rational) {
   require a.is_at_most(c), b.is_at_most(d)
   claim a.plus(b).is_at_most(c.plus(d))
