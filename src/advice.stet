@@ -10,8 +10,9 @@ import ./request { Request }
 import ./shortlist { Suggestion }
 import ./stock { Part }
 
-// The tolerances that resistors are sold in, in hundredths of a percent, from the loosest.
-const grades = [1000, 500, 200, 100, 50, 25, 10, 5, 2, 1]
+// The tolerances that resistors are sold in, from the loosest.
+const grades: List<Fraction> =
+  [1000, 500, 200, 100, 50, 25, 10, 5, 2, 1].map(parts => Fraction(parts, 10_000).reduced())
 
 // A part to buy, which differs from the one that it replaces only in its tolerance.
 pub data Upgrade { replaced: Part, tolerance: Fraction, circuit: Circuit, error: Fraction }
@@ -56,6 +57,20 @@ pub spec fn Upgrade.is_of(self, circuit: Circuit, request: Request) -> Bool {
     and request.is_worst_error(@circuit, @error)
 }
 
+// Whether tightening any one part to `tolerance` leaves an error of at least `error`.
+pub spec fn cannot_win(
+  circuit: Circuit,
+  tolerance: Fraction,
+  error: Fraction,
+  request: Request,
+) -> Bool {
+  every upgrade: Upgrade {
+    if upgrade.is_of(circuit, request) and upgrade.tolerance == tolerance {
+      error.value().is_at_most(upgrade.error.value())
+    }
+  }
+}
+
 // Replaces the part at `position`, counting from the left. There may be none there.
 fn with_part_at(network: Network, position: Int, part: Part) -> Network {
   claim result == with_part(network, position, part)
@@ -89,18 +104,26 @@ fn upgrades(circuit: Circuit, tolerance: Fraction, request: Request) -> List<Upg
     upgrade.is_of(circuit, request) and upgrade.tolerance == tolerance
   }
 
+  claim has_each_upgrade(result, circuit, tolerance, circuit.whole().size())
+
   var found = List<Upgrade>()
   for position, replaced in circuit.parts() {
+    invariant has_each_upgrade(found, circuit, tolerance, position)
+
     if not tolerance.is_below(replaced.tolerance) { continue }
     bought = Part { ..replaced, tolerance: copy tolerance }
     upgraded = replacing(circuit, position, bought)
     proof replacing_tightens_one(circuit.whole(), position, bought, tolerance)
+    prove is_upgrade_at(upgraded.whole(), circuit.whole(), position, tolerance)
+    spec before = found
     found.push(Upgrade {
       replaced,
       tolerance,
       circuit: upgraded,
       error: request.error_of(upgraded),
     })
+
+    proof one_more_upgrade(before, found[found.size - 1], circuit, tolerance, position)
   }
 
   found
@@ -112,24 +135,66 @@ fn cheapest_upgrade(circuit: Circuit, error_to_beat: Fraction, request: Request)
     upgrade.is_of(circuit, request) and upgrade.error.is_below(error_to_beat)
   }
 
-  for grade in grades {
-    var options = upgrades(circuit, Fraction(grade, 10_000).reduced(), request)
-    options.sort_with((a, b) => a.error.is_below(b.error))
-    if options.first() is some(best) and best.error.is_below(error_to_beat) { return best }
+  claim if result is some(upgrade) {
+    any i, grade in grades {
+      grade == upgrade.tolerance
+        and every looser in grades[..i] { cannot_win(circuit, looser, error_to_beat, request) }
+    }
+  } else {
+    every grade in grades { cannot_win(circuit, grade, error_to_beat, request) }
+  }
+
+  for i, grade in grades {
+    invariant every looser in grades[..i] { cannot_win(circuit, looser, error_to_beat, request) }
+
+    options = upgrades(circuit, grade, request)
+    var winners = options.filter(option => option.error.is_below(error_to_beat))
+    winners.sort_with((a, b) => a.error.is_below(b.error))
+    if winners.first() is some(best) { return best }
+    proof no_other_upgrade_wins(options, circuit, grade, error_to_beat, request)
   }
 
   none
 }
 
+spec fn tolerance_at(circuit: Circuit, position: Int) -> Rational {
+  circuit.whole().part_at(position).tolerance.value()
+}
+
+// Whether each of its parts is tighter than one of the rival's.
+pub spec fn has_tighter_parts(circuit: Circuit, rival: Circuit) -> Bool {
+  any j in 0..rival.whole().size() {
+    every i in 0..circuit.whole().size() {
+      not tolerance_at(rival, j).is_at_most(tolerance_at(circuit, i))
+    }
+  }
+}
+
 fn loosest_tolerance(circuit: Circuit) -> Fraction {
-  var loosest = Fraction(0)
-  for part in circuit.parts() { loosest = fraction.larger(loosest, part.tolerance) }
+  claim is_loosest(result.value(), circuit, circuit.whole().size())
+
+  parts = circuit.parts()
+  var loosest = parts[0].tolerance
+  for done in 1..parts.size {
+    invariant is_loosest(loosest.value(), circuit, done)
+
+    spec before = loosest
+    loosest = fraction.larger(loosest, parts[done].tolerance)
+    proof loosest_grows(before.value(), loosest.value(), circuit, done)
+  }
+
   loosest
 }
 
 // Takes the best circuit of some size, and the best one with another part.
 pub fn compare(smaller: Suggestion, larger: Suggestion, request: Request) -> Advice {
-  claim if result is :use_tighter_stock { smaller.error.is_below(larger.error) }
+  claim (result is :use_tighter_stock)
+    == (smaller.error.is_below(larger.error) and has_tighter_parts(smaller.circuit, larger.circuit))
+  claim (result is :use_tighter_stock | :keep_as_is) == smaller.error.is_at_most(larger.error)
+  claim if result is :add_part {
+    every grade in grades { cannot_win(smaller.circuit, grade, larger.error, request) }
+  }
+
   claim if result is :buy_tighter(upgrade) {
     upgrade.is_of(smaller.circuit, request) and upgrade.error.is_below(larger.error)
   }
@@ -142,11 +207,29 @@ pub fn compare(smaller: Suggestion, larger: Suggestion, request: Request) -> Adv
     }
   }
 
+  // The part to buy has the first of the grades that can win.
+  claim if result is :buy_tighter(upgrade) {
+    any i, grade in grades {
+      grade == upgrade.tolerance and every looser in grades[..i] {
+        cannot_win(smaller.circuit, looser, larger.error, request)
+      }
+    }
+  }
+
   if larger.error.is_below(smaller.error) {
     upgrade = cheapest_upgrade(smaller.circuit, larger.error, request) else return :add_part
     return :buy_tighter(upgrade)
   }
 
   is_tighter = loosest_tolerance(smaller.circuit).is_below(loosest_tolerance(larger.circuit))
+  prove is_tighter == has_tighter_parts(smaller.circuit, larger.circuit) by {
+    loosest_parts_decide(
+      smaller.circuit,
+      larger.circuit,
+      loosest_tolerance(smaller.circuit).value(),
+      loosest_tolerance(larger.circuit).value(),
+    )
+  }
+
   if is_tighter and smaller.error.is_below(larger.error) { :use_tighter_stock } else { :keep_as_is }
 }

@@ -1,6 +1,7 @@
 import ./helpers { ideal, one, parallel, part, request_for, series }
 import ./bounds
 import ./search
+import ./units
 
 fn advice_for(request: Request, smaller: Circuit, larger: Circuit) -> Advice {
   compare(
@@ -70,4 +71,9 @@ test "an upgrade changes one part, and keeps every rating" (ohms: Level, volts: 
     expect after[changed[0]] == Part { ..upgrade.replaced, tolerance: upgrade.tolerance }
     expect request.heat_of(upgrade.circuit).all(heat => heat.is_within_rating())
   }
+}
+
+test "the grades run from the loosest to the tightest" {
+  expect grades.map(grade => units.percent(grade, :as_given))
+    == ["10%", "5%", "2%", "1%", "0.5%", "0.25%", "0.1%", "0.05%", "0.02%", "0.01%"]
 }

@@ -1,8 +1,10 @@
-// Why a part to buy changes nothing else, and keeps every limit.
+// Why a part to buy changes nothing else, and keeps every limit, and why none is overlooked.
 part of advice
 
 spec fn with_part(network: Network, position: Int, part: Part) -> Network {
   claim 0 <= position < network.size() or result == network
+  claim result.size() == network.size()
+  claim if 0 <= position < network.size() { result.part_at(position) == part }
 
   match network {
     :part(_) => if position == 0 { :part(part) } else { network }
@@ -128,6 +130,136 @@ proof fn upgrade_keeps_limits(upgrade: Upgrade, circuit: Circuit, request: Reque
         built.amps_under(load),
       )
       prove relabeled(built, before).amps_under(load) == built.amps_under(load)
+    }
+  }
+}
+
+// Whether `found` tightens each part before `end` that's looser than `tolerance`.
+spec fn has_each_upgrade(
+  found: [Upgrade],
+  circuit: Circuit,
+  tolerance: Fraction,
+  end: Int,
+) -> Bool {
+  every position in 0..end {
+    replaced = circuit.whole().part_at(position)
+    replaced.tolerance.value().is_at_most(tolerance.value()) or any upgrade in found {
+      is_upgrade_at(upgrade.circuit.whole(), circuit.whole(), position, tolerance)
+    }
+  }
+}
+
+spec fn is_upgrade_at(after: Network, before: Network, position: Int, tolerance: Fraction) -> Bool {
+  bought = after.part_at(position)
+  is_tighter_version(bought, before.part_at(position), tolerance)
+    and after == with_part(before, position, bought)
+}
+
+spec fn changed_position(before: Network, after: Network) -> Int {
+  claim 0 <= result < before.size()
+
+  (:joined(_, a, b), :joined(_, c, d)) = (before, after) else return 0
+  if a != c { changed_position(a, c) } else { a.size() + changed_position(b, d) }
+}
+
+proof fn change_has_position(before: Network, after: Network, replaced: Part, tolerance: Fraction) {
+  require tightens_one(before, after, replaced, tolerance)
+  claim before != after and is_upgrade_at(after, before, changed_position(before, after), tolerance)
+
+  if before is :joined(_, a, b) and after is :joined(_, c, d) {
+    if tightens_one(a, c, replaced, tolerance) and b == d {
+      change_has_position(a, c, replaced, tolerance)
+      size_is_kept(a, c, replaced, tolerance)
+    } else {
+      change_has_position(b, d, replaced, tolerance)
+    }
+  }
+}
+
+proof fn no_other_upgrade_wins(
+  options: [Upgrade],
+  circuit: Circuit,
+  tolerance: Fraction,
+  error: Fraction,
+  request: Request,
+) {
+  require has_each_upgrade(options, circuit, tolerance, circuit.whole().size())
+  require every option in options {
+    option.is_of(circuit, request) and error.value().is_at_most(option.error.value())
+  }
+
+  claim cannot_win(circuit, tolerance, error, request)
+
+  prove every upgrade: Upgrade {
+    if upgrade.is_of(circuit, request) and upgrade.tolerance == tolerance {
+      error.value().is_at_most(upgrade.error.value())
+    }
+  } by {
+    (before, after) = (circuit.whole(), upgrade.circuit.whole())
+    position = changed_position(before, after)
+    change_has_position(before, after, upgrade.replaced, tolerance)
+    prove any option in options {
+      is_upgrade_at(option.circuit.whole(), before, position, tolerance)
+    }
+
+    if options.first_where(
+      option => is_upgrade_at(option.circuit.whole(), before, position, tolerance)
+    ) is some(option) {
+      prove option.circuit.whole().part_at(position) == after.part_at(position)
+      prove option.circuit == upgrade.circuit
+      prove option.error.value().is_at_most(upgrade.error.value())
+      rational.order_is_transitive(error.value(), option.error.value(), upgrade.error.value())
+    }
+  }
+}
+
+proof fn one_more_upgrade(
+  found: [Upgrade],
+  upgrade: Upgrade,
+  circuit: Circuit,
+  tolerance: Fraction,
+  position: Int,
+) {
+  require has_each_upgrade(found, circuit, tolerance, position)
+  require is_upgrade_at(upgrade.circuit.whole(), circuit.whole(), position, tolerance)
+  claim has_each_upgrade(found + [upgrade], circuit, tolerance, position + 1)
+
+  prove (found + [upgrade])[found.size] == upgrade
+  prove every i, each in found { (found + [upgrade])[i] == each }
+}
+
+// Whether `tolerance` is that of the loosest part before `end`.
+spec fn is_loosest(tolerance: Rational, circuit: Circuit, end: Int) -> Bool {
+  (any i in 0..end { tolerance_at(circuit, i) == tolerance })
+    and every i in 0..end { tolerance_at(circuit, i).is_at_most(tolerance) }
+}
+
+proof fn loosest_grows(before: Rational, after: Rational, circuit: Circuit, end: Int) {
+  require is_loosest(before, circuit, end), after == before or after == tolerance_at(circuit, end)
+  require before.is_at_most(after), tolerance_at(circuit, end).is_at_most(after)
+  claim is_loosest(after, circuit, end + 1)
+
+  prove every i in 0..end { tolerance_at(circuit, i).is_at_most(after) } by {
+    rational.order_is_transitive(tolerance_at(circuit, i), before, after)
+  }
+}
+
+proof fn loosest_parts_decide(circuit: Circuit, rival: Circuit, own: Rational, rivals: Rational) {
+  require is_loosest(own, circuit, circuit.whole().size()),
+    is_loosest(rivals, rival, rival.whole().size())
+  claim has_tighter_parts(circuit, rival) == not rivals.is_at_most(own)
+
+  if rivals.is_at_most(own) {
+    prove every j in 0..rival.whole().size() { tolerance_at(rival, j).is_at_most(own) } by {
+      rational.order_is_transitive(tolerance_at(rival, j), rivals, own)
+    }
+  } else {
+    prove every i in 0..circuit.whole().size() {
+      not rivals.is_at_most(tolerance_at(circuit, i))
+    } by {
+      if rivals.is_at_most(tolerance_at(circuit, i)) {
+        rational.order_is_transitive(rivals, tolerance_at(circuit, i), own)
+      }
     }
   }
 }
