@@ -115,15 +115,12 @@ fn upgrades(circuit: Circuit, tolerance: Fraction, request: Request) -> List<Upg
     upgraded = replacing(circuit, position, bought)
     proof replacing_tightens_one(circuit.whole(), position, bought, tolerance)
     prove is_upgrade_at(upgraded.whole(), circuit.whole(), position, tolerance)
-    spec before = found
     found.push(Upgrade {
       replaced,
       tolerance,
       circuit: upgraded,
       error: request.error_of(upgraded),
     })
-
-    proof one_more_upgrade(before, found[found.size - 1], circuit, tolerance, position)
   }
 
   found

@@ -116,6 +116,7 @@ pub fn Network.is_rearrangement_of(self, other: Network) -> Bool {
   :joined(join, _, _) = self else return self == other
   var unmatched = other.branches(join)
   for done, branch in @branches(join) {
+    // Each branch so far has used up one of the other's that's like it.
     invariant is_left_over(unmatched, self, other, join, done)
 
     found = branch.find_rearrangement(unmatched)
@@ -132,8 +133,6 @@ fn Network.find_rearrangement(self, others: [Network]) -> Size? {
   claim is_match(result, self, others)
 
   for at, other in others {
-    invariant is_match(none, self, others[..at])
-
     if @is_rearrangement_of(other) { return at }
   }
 

@@ -169,7 +169,6 @@ proof fn change_has_position(before: Network, after: Network, replaced: Part, to
   if before is :joined(_, a, b) and after is :joined(_, c, d) {
     if tightens_one(a, c, replaced, tolerance) and b == d {
       change_has_position(a, c, replaced, tolerance)
-      size_is_kept(a, c, replaced, tolerance)
     } else {
       change_has_position(b, d, replaced, tolerance)
     }
@@ -205,27 +204,9 @@ proof fn no_other_upgrade_wins(
     if options.first_where(
       option => is_upgrade_at(option.circuit.whole(), before, position, tolerance)
     ) is some(option) {
-      prove option.circuit.whole().part_at(position) == after.part_at(position)
-      prove option.circuit == upgrade.circuit
-      prove option.error.value().is_at_most(upgrade.error.value())
       rational.order_is_transitive(error.value(), option.error.value(), upgrade.error.value())
     }
   }
-}
-
-proof fn one_more_upgrade(
-  found: [Upgrade],
-  upgrade: Upgrade,
-  circuit: Circuit,
-  tolerance: Fraction,
-  position: Int,
-) {
-  require has_each_upgrade(found, circuit, tolerance, position)
-  require is_upgrade_at(upgrade.circuit.whole(), circuit.whole(), position, tolerance)
-  claim has_each_upgrade(found + [upgrade], circuit, tolerance, position + 1)
-
-  prove (found + [upgrade])[found.size] == upgrade
-  prove every i, each in found { (found + [upgrade])[i] == each }
 }
 
 // Whether `tolerance` is that of the loosest part before `end`.
@@ -238,10 +219,6 @@ proof fn loosest_grows(before: Rational, after: Rational, circuit: Circuit, end:
   require is_loosest(before, circuit, end), after == before or after == tolerance_at(circuit, end)
   require before.is_at_most(after), tolerance_at(circuit, end).is_at_most(after)
   claim is_loosest(after, circuit, end + 1)
-
-  prove every i in 0..end { tolerance_at(circuit, i).is_at_most(after) } by {
-    rational.order_is_transitive(tolerance_at(circuit, i), before, after)
-  }
 }
 
 proof fn loosest_parts_decide(circuit: Circuit, rival: Circuit, own: Rational, rivals: Rational) {
@@ -250,16 +227,8 @@ proof fn loosest_parts_decide(circuit: Circuit, rival: Circuit, own: Rational, r
   claim has_tighter_parts(circuit, rival) == not rivals.is_at_most(own)
 
   if rivals.is_at_most(own) {
-    prove every j in 0..rival.whole().size() { tolerance_at(rival, j).is_at_most(own) } by {
-      rational.order_is_transitive(tolerance_at(rival, j), rivals, own)
-    }
+    prove every j in 0..rival.whole().size() { tolerance_at(rival, j).is_at_most(own) }
   } else {
-    prove every i in 0..circuit.whole().size() {
-      not rivals.is_at_most(tolerance_at(circuit, i))
-    } by {
-      if rivals.is_at_most(tolerance_at(circuit, i)) {
-        rational.order_is_transitive(rivals, tolerance_at(circuit, i), own)
-      }
-    }
+    prove every i in 0..circuit.whole().size() { not rivals.is_at_most(tolerance_at(circuit, i)) }
   }
 }

@@ -42,10 +42,8 @@ proof fn sample_exists(
   prove coefficient.times(celsius.minus(whole(25))).equals(drift)
   prove coefficient.is_within(part.drift.value())
   sample = Sample { part, deviation, coefficient, celsius }
-  prove whole(1).plus(sample.drift()).equals(whole(1).plus(drift))
   rational.factors_regroup(made, whole(1), whole(1).plus(sample.drift()), whole(1).plus(drift))
   prove Built.resistor(sample).is_of(:part(part), temperatures)
-  prove Built.resistor(sample).ohms().equals(made.times(whole(1).plus(drift)))
 }
 
 proof fn equal_ohms_can_be_had(
@@ -56,12 +54,6 @@ proof fn equal_ohms_can_be_had(
 ) {
   require can_have_ohms(network, temperatures, a), a.equals(b)
   claim can_have_ohms(network, temperatures, b)
-
-  prove every built: Built {
-    if built.ohms().equals(a) { built.ohms().equals(b) }
-  } by {
-    rational.equality_is_transitive(built.ohms(), a, b)
-  }
 }
 
 // The tolerance takes the part as near to `x` as it can, and drift takes it the rest of the way.
@@ -154,7 +146,6 @@ proof fn divider_can_read(
       divider_ratio(x, y),
       share,
     )
-    prove built.is_of(:joined(:series, top, bottom), temperatures)
   }
 }
 
@@ -198,13 +189,4 @@ pub proof fn reading_is_between(
   }
 
   claim value.is_between(low, high)
-
-  prove every built: Built {
-    if built.value_as(circuit).equals(value) and built.value_as(circuit).is_between(low, high) {
-      value.is_between(low, high)
-    }
-  } by {
-    rational.order_is_transitive(low, built.value_as(circuit), value)
-    rational.order_is_transitive(value, built.value_as(circuit), high)
-  }
 }

@@ -2,6 +2,7 @@
 // and matching the branches off one by one finds out whether those counts are equal.
 part of network
 
+// An `every` over this covers all numbers, and not just those that fit in 64 bits.
 spec data Depth { levels: Int }
 
 spec fn pieces(network: Network, join: Join) -> [Network] {
@@ -32,6 +33,7 @@ spec fn copies(branches: [Network], x: Network, levels: Int) -> Int {
   branches.count(branch => is_alike(branch, x, levels))
 }
 
+// Whether the two lists together have as many copies of each branch as `all` does.
 spec fn adds_up(some_branches: [Network], others: [Network], all: [Network], levels: Int) -> Bool {
   opaque
   every x: Network {
@@ -73,14 +75,10 @@ proof fn alike_have_same_copies(a: Network, b: Network, join: Join, x: Network, 
       is_alike(each, x, levels - 1) == is_alike(each, y, levels - 1)
     } by {
       alike_is_equivalence(y, x, each, levels - 1)
-      alike_is_equivalence(each, x, x, levels - 1)
-      alike_is_equivalence(each, y, y, levels - 1)
     }
 
     prove copies(ours, x, levels - 1) == copies(ours, y, levels - 1)
     prove copies(theirs, x, levels - 1) == copies(theirs, y, levels - 1)
-  } else {
-    prove copies(ours, x, levels - 1) == 0 and copies(theirs, x, levels - 1) == 0
   }
 }
 
@@ -128,15 +126,10 @@ proof fn missing_branch_differs(
 
   ours = pieces(a, join)
   x = ours[done]
-  if is_alike(a, b, levels) { alike_have_same_copies(a, b, join, x, levels) }
-  prove every each in unmatched { not is_alike(each, x, levels - 1) } by {
-    alike_is_equivalence(each, x, x, levels - 1)
-  }
+  prove every each in unmatched { not is_alike(each, x, levels - 1) }
 
   prove copies(unmatched, x, levels - 1) == 0
-  alike_is_equivalence(x, x, x, levels - 1)
   prove copies(ours[..done], x, levels - 1) < copies(ours, x, levels - 1)
-  prove copies(pieces(b, join), x, levels - 1) < copies(ours, x, levels - 1)
 }
 
 spec fn swap_removed(branches: [Network], at: Int) -> [Network] {
@@ -163,10 +156,6 @@ proof fn match_adds_up(
     copies(ours[..done + 1], x, levels) + copies(after, x, levels) == copies(all, x, levels)
   } by {
     alike_is_equivalence(ours[done], before[at], x, levels)
-    prove copies(ours[..done + 1], x, levels)
-      == copies(ours[..done], x, levels) + Int(is_alike(ours[done], x, levels))
-    prove copies(after, x, levels)
-      == copies(before, x, levels) - Int(is_alike(before[at], x, levels))
   }
 }
 
@@ -176,22 +165,11 @@ proof fn leftovers_decide(a: Network, b: Network, join: Join, unmatched: [Networ
   require adds_up(pieces(a, join), unmatched, pieces(b, join), levels - 1)
   claim (unmatched.size == 0) == is_alike(a, b, levels)
 
+  // The other network has more copies of any branch that's left over.
   if unmatched.first() is some(x) {
     if is_alike(a, b, levels) { alike_have_same_copies(a, b, join, x, levels) }
-    alike_is_equivalence(x, x, x, levels - 1)
     prove copies(unmatched, x, levels - 1) > 0
-    prove copies(pieces(a, join), x, levels - 1) < copies(pieces(b, join), x, levels - 1)
-  } else {
-    prove pieces(a, join).size >= 2
-    prove every x: Network {
-      copies(pieces(a, join), x, levels - 1) == copies(pieces(b, join), x, levels - 1)
-    }
   }
-}
-
-proof fn verdict_holds_at(verdict: Bool, a: Network, b: Network, depth: Depth) {
-  require is_verdict(verdict, a, b), depth.levels >= a.size()
-  claim verdict == is_alike(a, b, depth.levels)
 }
 
 proof fn one_branch_is_matched(
@@ -211,14 +189,12 @@ proof fn one_branch_is_matched(
   }
 
   (ours, theirs) = (pieces(a, join), pieces(b, join))
-  prove ours[done].size() < a.size()
   if found is some(at) {
     prove every depth: Depth {
       if depth.levels >= a.size() {
         adds_up(ours[..done + 1], swap_removed(unmatched, at), theirs, depth.levels - 1)
       }
     } by {
-      verdict_holds_at(true, ours[done], unmatched[at], Depth { levels: depth.levels - 1 })
       match_adds_up(
         ours,
         done,
@@ -233,10 +209,6 @@ proof fn one_branch_is_matched(
     prove every depth: Depth {
       if depth.levels >= a.size() { not is_alike(a, b, depth.levels) }
     } by {
-      prove every each in unmatched { not is_alike(ours[done], each, depth.levels - 1) } by {
-        verdict_holds_at(false, ours[done], each, Depth { levels: depth.levels - 1 })
-      }
-
       missing_branch_differs(a, b, join, done, unmatched, depth.levels)
     }
   }
@@ -327,18 +299,17 @@ proof fn move_keeps_copies(move: Move, network: Network, join: Join, x: Network,
     move_keeps_top(move, network)
     move_keeps_alike(move, network, levels)
     alike_is_equivalence(network, moved, x, levels)
-    prove pieces(network, join) == [network] and pieces(moved, join) == [moved]
   }
 }
 
 proof fn same_is_alike(a: Network, b: Network, levels: Int) {
   require a.is_same_as(b)
-  claim is_alike(a, b, Depth { levels }.levels)
+  claim is_alike(a, b, levels)
 
-  alike_is_equivalence(a, b, a, levels)
   prove every move: Move {
     is_alike(a, move.applied_to(a), levels) and is_alike(b, move.applied_to(b), levels)
   } by {
+    // The same reason holds in each direction.
     move_keeps_alike(move, a, levels)
     move_keeps_alike(move, b, levels)
   }

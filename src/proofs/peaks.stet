@@ -63,11 +63,6 @@ proof fn series_is_spent(
   claim volts.is_at_most(amps.times(x.plus(ohms.plus(low))))
 
   rational.product_grows(amps, x.plus(y).plus(ohms), amps, x.plus(ohms.plus(low)))
-  rational.order_is_transitive(
-    volts,
-    amps.times(x.plus(y).plus(ohms)),
-    amps.times(x.plus(ohms.plus(low))),
-  )
 }
 
 // The demand at `y` reaches `limit`, so it does at a lower neighbor too, and still does once both
@@ -94,10 +89,7 @@ proof fn lower_neighbor_demands_more(
 
   (at_y, at_high) = (demand(own, base, gain, y), demand(own, base, gain, high))
   highest_neighbor_demands_least(own, base, gain, high, y, at_high, at_high)
-  rational.order_is_transitive(limit, needed, at_y)
-  rational.order_is_transitive(limit, at_y, at_high)
   scaling_keeps_limit(limit, at_high, factor, limit.times(factor))
-  rational.order_is_transitive(limit.times(factor), at_high.times(factor), scaled)
 }
 
 proof fn parallel_spends_voltage(
@@ -205,7 +197,6 @@ proof fn voltage_is_spent(
   require volts.is_at_most(amps.times(x.plus(ohms)))
   claim volts.over(same.plus(ohms)).is_at_most(amps)
 
-  rational.product_grows(amps, x.plus(ohms), amps, same.plus(ohms))
   rational.order_is_transitive(volts, amps.times(x.plus(ohms)), amps.times(same.plus(ohms)))
 }
 
@@ -230,24 +221,6 @@ proof fn supply_delivers(supply: Supply, part_ohms: Rational, least: Rational) {
 proof fn part_can_cause(supply: Supply, heat: Heat, temperatures: Temperatures, x: Rational) {
   require can_have_ohms(:part(heat.part), temperatures, x), supply.delivers(x, heat.watts.value())
   claim supply.can_cause(heat, :part(heat.part), temperatures)
-
-  prove every built: Built {
-    if built.is_of(:part(heat.part), temperatures) and built.ohms().equals(x) {
-      supply.causes(heat, built)
-    }
-  } by {
-    prove every amps: Rational {
-      if supply.is_spent_by(built.ohms(), amps) { reaches(built.draws(amps), heat) }
-    } by {
-      prove built.draws(amps)[0] == Draw { part: heat.part, watts: watts(amps, built.ohms()) }
-      prove heat.watts.value().is_at_most(watts(amps, built.ohms()))
-    }
-  }
-}
-
-proof fn either_reaches(draws: [Draw], more: [Draw], heat: Heat) {
-  require reaches(draws, heat) or reaches(more, heat)
-  claim reaches(draws + more, heat)
 }
 
 // If `own` causes the heat by itself, it does so on either side of its worst neighbor.
@@ -263,20 +236,6 @@ proof fn joined_causes(
   require passed.causes(heat, own), supply.passes_on(join, y, passed), neighbor.ohms().equals(y)
   claim supply.causes(heat, :joined(join, own, neighbor))
   claim supply.causes(heat, :joined(join, neighbor, own))
-
-  order_is_ignored(join, own.ohms(), neighbor.ohms())
-  prove every amps: Rational {
-    if supply.is_spent_by(joined_ohms(join, own.ohms(), neighbor.ohms()), amps) {
-      reaches(Built.joined(join, own, neighbor).draws(amps), heat)
-        and reaches(Built.joined(join, neighbor, own).draws(amps), heat)
-    }
-  } by {
-    through = branch_amps(join, amps, own.ohms(), neighbor.ohms())
-    others = neighbor.draws(branch_amps(join, amps, neighbor.ohms(), own.ohms()))
-    prove passed.is_spent_by(own.ohms(), through)
-    either_reaches(own.draws(through), others, heat)
-    either_reaches(others, own.draws(through), heat)
-  }
 }
 
 proof fn branch_can_cause(
@@ -304,8 +263,6 @@ proof fn branch_can_cause(
     }
   } by {
     joined_causes(supply, passed, heat, join, own, neighbor, y)
-    prove Built.joined(join, own, neighbor).is_of(:joined(join, branch, other), temperatures)
-    prove Built.joined(join, neighbor, own).is_of(:joined(join, other, branch), temperatures)
   }
 }
 

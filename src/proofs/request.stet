@@ -21,16 +21,6 @@ proof fn safety_covers(request: Request, circuit: Circuit, load: Load, heat: Hea
   require request.is_safe(circuit), request.load == load
   require can_happen(heat, circuit.whole(), load, request.temperatures)
   claim heat.keeps_rating()
-
-  prove every draw: Draw {
-    if draw.is_safe() and draw.part == heat.part and heat.watts.value().is_at_most(draw.watts) {
-      heat.keeps_rating()
-    }
-  } by {
-    if heat.part.rating is some(rating) {
-      rational.order_is_transitive(heat.watts.value(), draw.watts, rating.value())
-    }
-  }
 }
 
 proof fn total_covers(request: Request, circuit: Circuit, limits: Bounds, ohms: Rational) {
