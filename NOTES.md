@@ -21,7 +21,8 @@
 - Networks that miss the target are listed too, and marked. Those that pass a count, a rating or
   `--total` never are.
 - Of two networks with the same error, the one with fewer parts comes first, and then the one with
-  the higher total resistance. The order of the stock list's lines never matters.
+  the higher total resistance, taken at its low extreme. Those that still tie may come in either
+  order, but the order of the stock list's lines never matters.
 - Networks that are wired differently are different, even if their values are equal, such as
   (a + a) || (a + a) and (a || a) + (a || a).
 - Lines for the same part add up. A part with no rating has no power limit, and the report says so.
@@ -33,5 +34,6 @@
   next, and its loosest part is tighter than that one's.
 - `m` is milli and `M` is mega. A number has at most 30 digits, so that the search's float estimates
   can't overflow. Results are printed to six significant digits, and are judged before rounding.
+  A part's power is rounded up, but never past its rating.
 - A stock list is refused if it has a part of zero ohms, a tolerance of 100% or more, or a part that
   could drift by 100% or more at the given temperatures.
