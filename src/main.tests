@@ -83,6 +83,19 @@ test "a tighter part, in stock or to buy" with scenarios {
   })
 }
 
+// A 0.5% part in place of the 1k 5% would win, but only the best network of each size is tightened.
+test "the advice says which network it tried to tighten" with scenarios {
+  with_tool(() => {
+    input = "500 1% 0ppm 2\n1k 5% 0ppm 1\n1k02 1% 0ppm 1"
+    expect run_command("- --ohms 1k --parts 2", input: input).stdout.ends_with("""
+      A tighter part, or another part?
+         From 1 part to 2: another part wins.
+            Tightening one part of 1.02k 1% doesn't beat it, even to 0.01%.
+
+      """)
+  })
+}
+
 test "a load that only the unrated part can take" with scenarios {
   with_tool(() => {
     result = run_command("drawer --ohms 1k --load 1A --temp 25")
