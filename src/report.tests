@@ -209,3 +209,27 @@ test "the report is true of a full drawer, where some parts look alike" {
   drive = each(Drive.unloaded, Drive.volts(90), Drive.amps(50))
   expect_faithful(drawer, request_of(wish, drive), 12)
 }
+
+type Nearby = Int where 90 <= it <= 110
+
+// The part with the right value is often not the best one, because it's the loosest.
+test "no tighter part wins where the report says that none does" (
+  values: [Nearby; 2],
+  ohms: Nearby,
+) {
+  drawer = stock.parse("{values[0]} 1% 0ppm 1\n{values[1]} 20% 0ppm 1\n{ohms}/2 1% 0ppm 2")
+  request = request_of(:ohms(ohms), :unloaded, 2)
+  text = write(search.find(drawer, request, 1), drawer, request)
+  (_, some(said)) = text.cut_text("another part wins.") else return
+
+  // Unless it names a network, it speaks for them all.
+  larger = model.best_of_size(2, drawer, request, 1)[0]
+  bench = Bench { stock: drawer }
+  named =
+    said.cut_text(" one part of ").1.map(rest => bench.read_formula(rest.cut_text(" doesn't").0))
+  for smaller in model.best_of_size(1, drawer, request, drawer.bins.size) {
+    if named is none or named == model.wiring_of(smaller.circuit) {
+      expect winning_grade(smaller, larger, request) is none
+    }
+  }
+}
