@@ -3,6 +3,9 @@
 ## Open questions about the spec
 - **What is a tighter part?** It could be one that's in stock, or one to buy. The report shows both.
   For one to buy, it only tries changing a single part of the best network of each size.
+- **Should it try tightening every network of a size?** One that isn't the best can win. With
+  examples/drawer.txt and `--ohms 4k3`, three parts are said to win with ±1.53%, but 1k 1% + 3.3k at
+  0.1% has ±1.28%. Finding those would take a second search.
 - **Power ratings need a load,** which the spec doesn't mention. It's given by `--load`. Without
   one there's nothing to hold a rating against, and the report says that power wasn't checked.
 - **Is a divider's limit four parts in all, or four in each leg?** It's taken as four in all.
@@ -15,7 +18,8 @@
 4. No part in a suggestion can ever take more power than it's rated for.
 5. I never see the same network twice, however its parts are rearranged.
 6. The list is in order of worst-case error, and no better network was left out.
-7. When I'm told that a tighter part beats adding another, it does.
+7. When I'm told that a tighter part beats adding another, it does. When I'm told that it doesn't,
+   I'm told which network was tried.
 
 ## Other rules
 - Networks that miss the target are listed too, and marked. Those that pass a count, a rating or

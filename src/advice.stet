@@ -14,6 +14,8 @@ import ./stock { Part }
 const grades: List<Fraction> =
   [1000, 500, 200, 100, 50, 25, 10, 5, 2, 1].map(parts => Fraction(parts, 10_000).reduced())
 
+pub const tightest_grade: Fraction = grades[grades.size - 1]
+
 // A part to buy, which differs from the one that it replaces only in its tolerance.
 pub data Upgrade { replaced: Part, tolerance: Fraction, circuit: Circuit, error: Fraction }
 
@@ -21,7 +23,7 @@ pub type Advice =
   | use_tighter_stock     // The smaller circuit already wins, and its loosest part is tighter.
   | keep_as_is            // The larger circuit is no better, for some other reason.
   | buy_tighter(Upgrade)  // The larger circuit is better, but not once a part is upgraded.
-  | add_part              // No single upgrade beats the larger circuit.
+  | add_part              // No single upgrade of the smaller circuit beats the larger one.
 
 // Whether `bought` is `replaced` with a tighter `tolerance`, and is otherwise the same.
 pub spec fn is_tighter_version(bought: Part, replaced: Part, tolerance: Fraction) -> Bool {

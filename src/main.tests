@@ -36,7 +36,8 @@ test "a resistance" with scenarios {
            2 parts  ±1.4545%   meets   1k 1% || 1k 1%
 
         A tighter part, or another part?
-           From 1 part to 2: another part wins. Tightening one part instead doesn't beat it.
+           From 1 part to 2: another part wins.
+              Tightening one part of 1k 1% doesn't beat it, even to 0.01%.
 
         """,
     }

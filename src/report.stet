@@ -103,7 +103,14 @@ fn comparison(
       "{step}: a tighter part from your stock wins, with {before} against {after}.",
     ]
     :keep_as_is => ["{step}: another part doesn't help."]
-    :add_part => ["{step}: another part wins. Tightening one part instead doesn't beat it."]
+    :add_part => {
+      tried = diagram.formula(smaller.circuit, stock)
+      grade = units.percent(advice.tightest_grade, :as_given)
+      [
+        "{step}: another part wins.",
+        "   Tightening one part of {tried} doesn't beat it, even to {grade}.",
+      ]
+    }
     :buy_tighter(upgrade) => {
       grade = units.percent(upgrade.tolerance, :as_given)
       upgraded = diagram.formula(upgrade.circuit, stock)

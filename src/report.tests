@@ -148,7 +148,9 @@ fn expect_comparison(
         and figures.keeps_limits(request)
     })
   } else {
-    expect said == "another part wins. Tightening one part instead doesn't beat it."
+    expect said == "another part wins."
+    tried = read(lines.remove(0), "      Tightening one part of _ doesn't beat it, even to 0.01%.")
+    expect bench.read_formula(tried[0]) == model.wiring_of(smaller.circuit)
   }
 }
 
