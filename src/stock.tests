@@ -10,6 +10,10 @@ test "a list may have comments, blank lines and parts with no rating" {
   expect listing(text) == ["470 5% x3", "10k 1% x12"]
 }
 
+test "a comment ends at a carriage return" {
+  expect listing("# Top drawer\r1k 1% 50ppm 1 # film\r2k 1% 50ppm 2\r") == ["1k 1% x1", "2k 1% x2"]
+}
+
 test "lines for the same part add up, however they're spelled" {
   expect listing("4k7 1% 50ppm 1/4W 2\n4700 1.0% 50.0ppm 250mW 3") == ["4.7k 1% x5"]
 }
