@@ -28,6 +28,24 @@ test "a stock holds what its lines add up to, in the same order however they com
   expect parse(stock_list(lines.reversed())) == stock
 }
 
+table Ending | text: Str {
+  lf         | "\n"
+  cr_lf      | "\r\n"
+  cr         | "\r"
+}
+
+test "every line is read and counted, whatever it ends with" (
+  lines: List<(Kind, Count, Bool, Ending)>,
+) {
+  var text = ""
+  for (kind, count, has_comment, ending) in lines {
+    text.add("{kind.line} {count}{if has_comment { " # spare" } else { "" }}{ending.text}")
+  }
+
+  expect parse(text) == parse(stock_list(lines.map(line => (line.0, line.1))))
+  expect parse("{text}oops") fails BadLine(bad) and bad.line_number == lines.size + 1
+}
+
 test "each column is read into its own figure" {
   expect part("4k7 0.5% 25ppm 1/8W") == Part {
     ohms: Fraction(4700),
