@@ -29,6 +29,7 @@
   order, but the order of the stock list's lines never matters.
 - Networks that are wired differently are different, even if their values are equal, such as
   (a + a) || (a + a) and (a || a) + (a || a).
+- A line of the stock list, and its comment, ends at LF, CR LF or CR.
 - Lines for the same part add up. A part with no rating has no power limit, and the report says so.
 - A part's name gives its drift and rating only if another stocked part has its value and tolerance.
   A part's figures are never rounded, so one that no decimal equals is printed as a fraction: 1/3W.

@@ -77,7 +77,7 @@ fn Part.comes_before(self, other: Part) -> Bool {
 // Reads lines such as "4k7 1% 100ppm 250mW x12". A # starts a comment.
 pub fn parse(text: Str) -> Stock {
   var counts = Map<Part, Int>()
-  for index, line in text.trim_prefix("\u{feff}").lines() {
+  for index, line in text.replace("\r\n", "\n").replace("\r", "\n").lines() {
     add_line(edit counts, line) catch problem { fail BadLine { line_number: index + 1, problem } }
   }
 
