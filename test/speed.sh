@@ -1,0 +1,35 @@
+#!/bin/sh
+# No request should take much longer than a plain one. The limit is ten times what a plain request
+# takes on 672 values, so it doesn't depend on the machine's speed.
+set -eu
+
+# Takes how many values a decade has, the first and last decades, and the rest of each line.
+series() {
+  awk -v n="$1" -v first="$2" -v last="$3" -v rest="$4" 'BEGIN {
+    for (decade = first; decade <= last; decade++)
+      for (i = 0; i < n; i++)
+        printf "%.3f %s\n", int(100 * 10 ^ (i / n) + 0.5) * 10 ^ decade / 100, rest
+  }'
+}
+
+series 96 0 6 '1% 100ppm 1/4W x20' > e96
+{
+  series 96 1 5 '1% 100ppm 1/8W x20'
+  series 24 0 5 '5% 200ppm 1/4W x20'
+  series 12 -1 2 '10% 300ppm 5W x2'
+} > looser_is_stronger
+
+start=$(date +%s%N)
+"$PROGRAM" e96 --ohms 3141 > out
+limit=$((($(date +%s%N) - start) * 10 / 1000000000 + 1))
+
+is_quick() {
+  code=0
+  timeout "$limit" "$PROGRAM" "$@" > out || code=$?
+  if [ "$code" -gt 1 ] || ! grep -q '^1\. ±' out; then
+    echo "$*: expected a network within $limit s, but got exit code $code"
+    exit 1
+  fi
+}
+
+is_quick looser_is_stronger --ohms 600 --load 23V
