@@ -18,6 +18,10 @@ series 96 0 6 '1% 100ppm 1/4W x20' > e96
   series 24 0 5 '5% 200ppm 1/4W x20'
   series 12 -1 2 '10% 300ppm 5W x2'
 } > looser_is_stronger
+{
+  series 96 1 5 '1% 100ppm 1/8W x20'
+  series 24 0 5 '0.1% 25ppm 2W x1'
+} > tighter_is_stronger
 
 start=$(date +%s%N)
 "$PROGRAM" e96 --ohms 3141 > out
@@ -32,4 +36,10 @@ is_quick() {
   fi
 }
 
-is_quick looser_is_stronger --ohms 600 --load 23V
+# Each load is too much for the weakest parts alone, so it rules out most of what would fit.
+for stock in looser_is_stronger tighter_is_stronger; do
+  is_quick $stock --ohms 600 --load 23V
+  is_quick $stock --ohms 120 --load 87mA
+  is_quick $stock --ohms 8 --load 6V
+  is_quick $stock --ratio 0.1 --total 800..1k2 --load 32V
+done
