@@ -15,7 +15,7 @@ pub type Block = single(Piece) | pair(Join, Piece, Piece)
 // current that it can carry when its parts are at their lowest values.
 pub data Prospect { span: Span, safe_amps: F64 }
 
-// The blocks are sorted by their low ends, and form a binary tree by halving. The prospect of a
+// The blocks form a binary tree by halving, with similar ones close together. The prospect of a
 // range of two or more is kept at the index where that range is split.
 pub type Catalog { pub readonly blocks: List<Block>, prospects: List<Prospect> }
 
@@ -110,9 +110,32 @@ pub fn Catalog.of_pairs(stock: Stock, temperatures: Temperatures) -> Catalog {
 
 fn Catalog.of(take blocks: List<Block>) -> Catalog {
   blocks.sort_by(block => block.span().low)
+  separate_by_spread(edit blocks)
   var catalog = Catalog { prospects: blocks.map(block => block.prospect()), blocks }
   if catalog.blocks.size > 0 { _ = catalog.summarize(0, catalog.blocks.size) }
   catalog
+}
+
+// Takes blocks that are sorted by their low ends. Wherever a range's spreads differ by more than
+// its values do, this moves the tighter ones to its first half. Otherwise a prospect would have one
+// block's tightness and another's rating, and pass where none of its blocks does.
+fn separate_by_spread(edit blocks: [Block]) {
+  var tightest = F64.infinity(), loosest = 0.0
+  for block in blocks {
+    spread = block.span().spread()
+    (tightest, loosest) = (min(tightest, spread), max(loosest, spread))
+  }
+
+  if not is_clearly_above(loosest, tightest) { return }
+  middle = blocks.size / 2
+  if loosest / tightest > blocks[blocks.size - 1].span().low / blocks[0].span().low {
+    blocks.sort_by(block => block.span().spread())
+    blocks[..middle].sort_by(block => block.span().low)
+    blocks[middle..].sort_by(block => block.span().low)
+  }
+
+  separate_by_spread(edit blocks[..middle])
+  separate_by_spread(edit blocks[middle..])
 }
 
 // Records the prospects of a range and of all the ranges below it, and returns the first of those.

@@ -19,6 +19,8 @@ pub fn Span.of(bounds: Bounds) -> Span {
 
 pub fn Span.unlimited() -> Span { Span { low: 0.0, high: F64.infinity() } }
 
+pub fn Span.spread(self) -> F64 { @high / @low }
+
 pub fn Span.joined(self, join: Join, other: Span) -> Span {
   match join {
     :series => Span { low: @low + other.low, high: @high + other.high }
