@@ -43,3 +43,5 @@ for stock in looser_is_stronger tighter_is_stronger; do
   is_quick $stock --ohms 8 --load 6V
   is_quick $stock --ratio 0.1 --total 800..1k2 --load 32V
 done
+
+is_quick e96 --ohms 3141 --top 100
