@@ -44,4 +44,6 @@ for stock in looser_is_stronger tighter_is_stronger; do
   is_quick $stock --ratio 0.1 --total 800..1k2 --load 32V
 done
 
-is_quick e96 --ohms 3141 --top 100
+# The longest list, for a target at either end of the stock or in its middle.
+for ohms in 3.141 3k141 3M141; do is_quick e96 --ohms $ohms --top 100; done
+for ratio in 0.003 0.66; do is_quick e96 --ratio $ratio --top 100; done
