@@ -1,5 +1,6 @@
 // Finds the best circuits of each size. For every frame, it asks the catalog for the cores that
 // could beat the shortlist's cutoff, so n kinds of part take about n² log n steps and not n⁴.
+import random
 import ./catalog { Block, Catalog, Prospect }
 import ./estimate { Span, Supply }
 import ./frame { Frame, Layer, Link }
@@ -92,7 +93,15 @@ fn Search.fill_inside(edit self, link: Link, block: Block, catalogs: Catalogs, s
 }
 
 fn Search.try_cores(edit self, cores: Catalog) {
-  for core in cores.matching(prospect => @may_fit(prospect)) {
+  var matching = cores.matching(prospect => @may_fit(prospect))
+
+  // In the catalog's order, each batch would be nearer the target, and replace the whole shortlist.
+  if matching.size > batch_size {
+    var rng = random.new(0)
+    rng.shuffle(edit matching)
+  }
+
+  for core in matching {
     if not @frame.is_in_order(core, core.join()) or not @can_build_with(core) { continue }
     @waiting.push(Candidate { frame: @frame, core, value: @frame.value(core.span()) })
     if @waiting.size == batch_size { @judge_waiting() }
