@@ -47,3 +47,5 @@ done
 # The longest list, for a target at either end of the stock or in its middle.
 for ohms in 3.141 3k141 3M141; do is_quick e96 --ohms $ohms --top 100; done
 for ratio in 0.003 0.66; do is_quick e96 --ratio $ratio --top 100; done
+
+is_quick e96 --ratio 0.5
