@@ -48,4 +48,8 @@ done
 for ohms in 3.141 3k141 3M141; do is_quick e96 --ohms $ohms --top 100; done
 for ratio in 0.003 0.66; do is_quick e96 --ratio $ratio --top 100; done
 
-is_quick e96 --ratio 0.5
+# Every divider with two equal legs ties, even if the stock has a better part that can't be used.
+{ cat e96; echo '10M 0.1% 10ppm 0.001uW x1'; } > one_is_tighter
+is_quick e96 --ratio 0.5 --top 100
+is_quick e96 --ratio 0.5 --total 1k..1M --temp 25
+is_quick one_is_tighter --ratio 0.5 --load 5V --top 20
