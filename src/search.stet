@@ -2,7 +2,9 @@
 // could beat the shortlist's cutoff, so n kinds of part take about n² log n steps and not n⁴.
 import random
 import ./catalog { Block, Catalog, Prospect }
+import ./cutoff { Cutoff }
 import ./estimate { Span, Supply }
+import ./fraction { Fraction }
 import ./frame { Frame, Layer, Link }
 import ./network { Join }
 import ./request { PartCount, Request }
@@ -24,7 +26,8 @@ data Candidate { frame: Frame, core: Block, value: Span }
 // The search for circuits of one size.
 type Search {
   shortlist: Shortlist,
-  window: Span,  // Holds the value of any circuit that could still get on the shortlist.
+  cutoff: Cutoff,
+  least_swings: List<Fraction>,  // One for each of the stock's bins.
   total: Span,
   load: Supply?,
   frame: Frame = Frame {},
@@ -39,7 +42,10 @@ fn Search.new(take shortlist: Shortlist) -> Search {
   }
 
   Search {
-    window: Span.unlimited(),
+    cutoff: Cutoff.unlimited(),
+    least_swings: shortlist.stock.bins.map(
+      bin => cutoff.least_swing(bin.part, shortlist.request.temperatures)
+    ),
     total,
     load: shortlist.request.load.map(load => Supply.of(load)),
     shortlist,
@@ -50,13 +56,14 @@ fn Search.run(edit self, catalogs: Catalogs, size: PartCount) {
   match @shortlist.request.target {
     :resistance(_) => @fill(catalogs, size)
     :ratio(_, _) => {
-      for single in catalogs.singles.blocks {
+      // A higher total wins a tie, so starting from the top soon settles them.
+      for single in reverse catalogs.singles.blocks {
         if size >= 2 { @fill_inside(:top_leg, single, catalogs, size - 1) }
         if size >= 3 { @fill_inside(:bottom_leg, single, catalogs, size - 1) }
       }
 
       if size == 4 {
-        for pair in catalogs.pairs.blocks { @fill_inside(:top_leg, pair, catalogs, 2) }
+        for pair in reverse catalogs.pairs.blocks { @fill_inside(:top_leg, pair, catalogs, 2) }
       }
     }
   }
@@ -109,7 +116,7 @@ fn Search.try_cores(edit self, cores: Catalog) {
 }
 
 fn Search.may_fit(self, core: Prospect) -> Bool {
-  if not @frame.value(core.span).may_be_inside(@window) { return false }
+  if not @frame.value(core.span).may_be_inside(@cutoff.window) { return false }
   if not @frame.total(core.span).may_be_inside(@total) { return false }
   load = @load else return true
   @frame.supply_to(core.span, load) is some(supply) and not core.overheats(supply)
@@ -121,17 +128,28 @@ fn Search.can_build_with(self, core: Block) -> Bool {
   @frame.supply_to(core.span(), load) is some(supply) and not core.overheats(supply)
 }
 
+// At a ratio of 0.5, every divider with two equal legs ties. Floats can't tell a tie from a narrow
+// win, and there are too many to judge exactly, but their parts show that they can't do better.
+fn Search.is_sure_to_lose(self, candidate: Candidate) -> Bool {
+  if not candidate.value.may_be_inside(@cutoff.window) { return true }
+  if not @cutoff.wins_tie_with(candidate.frame.total(candidate.core.span())) { return false }
+  not @has_part_that_may_win(candidate.core)
+    and not candidate.frame.layers.any(layer => @has_part_that_may_win(layer.block))
+}
+
+fn Search.has_part_that_may_win(self, block: Block) -> Bool {
+  (first, last) = block.bins()
+  [first, last].any(bin => @cutoff.can_be_beaten_with(@least_swings[bin]))
+}
+
 fn Search.judge_waiting(edit self) {
   target = @shortlist.request.target.value().to_float()
   var batch = replace(edit @waiting, [])
   batch.sort_by(candidate => max(target - candidate.value.low, candidate.value.high - target))
   for candidate in batch {
-    if not candidate.value.may_be_inside(@window) { continue }
+    if @is_sure_to_lose(candidate) { continue }
     @shortlist.offer(candidate.frame.circuit(candidate.core, @shortlist.stock))
-    if @shortlist.cutoff() is some(error) {
-      (low, high) = @shortlist.request.target.window(error)
-      @window = Span { low: low.to_float(), high: high.to_float() }
-    }
+    if @shortlist.cutoff() is some(last) { @cutoff = Cutoff.of(last, @shortlist.request) }
   }
 }
 

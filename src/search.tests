@@ -54,6 +54,14 @@ test "finds what trying every circuit finds, where the list ends among many that
   expect_same_as_model(drawer, request_for(target), each(1, 20))
 }
 
+// Floats can't tell the last two tolerances from 1%, but the tighter beats a higher total.
+test "a tie between dividers is only settled by their totals if it's exact" {
+  set_time_limit(120s)
+  tolerance = each("1%", "0.1%", "0.99999999999999999999%", "1.00000000000000000001%")
+  drawer = stock.parse("10 {tolerance} 0ppm {each(1, 4)}\n20 1% 0ppm 4\n40 1% 0ppm 4")
+  expect_same_as_model(drawer, request_for(:ratio(Fraction(1, 2), none)), each(1, 6))
+}
+
 test "lists each of the 100 networks that four different parts can make, once" {
   drawer = stock.parse("1 0% 0ppm 1\n2 0% 0ppm 1\n3 0% 0ppm 1\n5 0% 0ppm 1")
   found = find(drawer, request_for(:resistance(Fraction(2))), 100)

@@ -73,5 +73,5 @@ pub fn Shortlist.offer(edit self, take circuit: Circuit) {
   @best.truncate(@length)
 }
 
-// Returns the largest error that could still earn a place, or none if there's room for any.
-pub fn Shortlist.cutoff(self) -> Fraction? { @best.get(@length - 1)?.error }
+// Returns the suggestion that another has to beat to earn a place, or none if there's room for any.
+pub fn Shortlist.cutoff(self) -> read Suggestion? { @best.get(@length - 1) }

@@ -11,7 +11,7 @@ test "circuits rank by error, then by fewer parts, then by higher resistance" {
   var list = shortlist_for_1k(3)
   for i in 0..4 { list.offer(:resistor(ranked[(first + i * step) % 4])) }
   expect list.best.map(kept => kept.circuit.whole()) == ranked[..3]
-  expect list.cutoff() is some(error) and error.equals(Fraction(1, 10))
+  expect list.cutoff() is some(last) and last.error.equals(Fraction(1, 10))
 }
 
 test "a rearrangement, or a circuit that isn't allowed, takes no place" {

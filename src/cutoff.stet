@@ -1,0 +1,48 @@
+// What a circuit has to beat to get on a full shortlist of circuits of its size.
+import ./bounds { Temperatures }
+import ./estimate { Span, is_clearly_above }
+import ./fraction { Fraction }
+import ./request { Request }
+import ./shortlist { Suggestion }
+import ./stock { Part }
+
+// A divider's ratio is 1 / (1 + top / bottom), and its swing is the highest value of top / bottom
+// over the lowest. `most_swing` is the most that fits in the window, if there's such a limit.
+pub type Cutoff { pub readonly window: Span, low_total: F64, most_swing: Fraction? }
+
+pub fn Cutoff.unlimited() -> Cutoff {
+  Cutoff { window: Span.unlimited(), low_total: 0.0, most_swing: none }
+}
+
+// Takes the last circuit on the shortlist.
+pub fn Cutoff.of(last: Suggestion, request: Request) -> Cutoff {
+  (low, high) = request.target.window(last.error)
+  window = Span { low: low.to_float(), high: high.to_float() }
+  one = Fraction(1)
+  if request.target is :resistance(_) or not low.is_positive() or not high.is_below(one) {
+    return Cutoff { ..Cutoff.unlimited(), window }
+  }
+
+  Cutoff {
+    window,
+    low_total: request.total_of(last.circuit).low.to_float(),
+    most_swing: high.times(one.minus(low)).over(low.times(one.minus(high))),
+  }
+}
+
+// Returns the swing of a divider with `part` as each leg. A leg never varies less than its tightest
+// part does, so no divider swings less than this is for its tightest part.
+pub fn least_swing(part: Part, temperatures: Temperatures) -> Fraction {
+  own = bounds.of_part(part, temperatures)
+  spread = own.high.over(own.low).reduced()
+  spread.times(spread)
+}
+
+// Whether a divider with this total would lose a tie on error.
+pub fn Cutoff.wins_tie_with(self, total: Span) -> Bool { is_clearly_above(@low_total, total.low) }
+
+// Whether a divider that swings at least this much could have less error, and not just tie.
+pub fn Cutoff.can_be_beaten_with(self, swing: Fraction) -> Bool {
+  most = @most_swing else return true
+  swing.is_below(most)
+}
