@@ -6,6 +6,14 @@
 - **Should it try tightening every network of a size?** One that isn't the best can win. With
   examples/drawer.txt and `--ohms 4k3`, three parts are said to win with ±1.53%, but 1k 1% + 3.3k at
   0.1% has ±1.28%. Finding those would take a second search.
+- **Should a part to buy be shown when another part doesn't help?** Today it's only shown against a
+  larger network that's better, and each size is only compared with the next. With nothing but 1k 5%
+  parts and `--ohms 1k`, the report says that four parts win over three, though one does as well. It
+  never says that a 1k 2% would meet the target.
+- **Must tightness be the reason that a part from stock wins?** Today it needn't. 1k 1% is said to
+  win as a tighter part over 1k 1% || 10k 5% for `--ohms 1k`, though that's mostly just off in value.
+- **Should the heading give the request unrounded?** It has six digits, so `--ratio 0.9999999` shows
+  as 1, though the exact figure is what's used. Unrounded, 1.2/3.3 would show as 4/11.
 - **Power ratings need a load,** which the spec doesn't mention. It's given by `--load`. Without
   one there's nothing to hold a rating against, and the report says that power wasn't checked.
 - **Is a divider's limit four parts in all, or four in each leg?** It's taken as four in all.
