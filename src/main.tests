@@ -97,6 +97,59 @@ test "the advice says which network it tried to tighten" with scenarios {
   })
 }
 
+test "the heading gives the request in full" with scenarios {
+  with_tool(() => {
+    input = "1 1% 100ppm 1/4W x1\n1M 1% 100ppm 1/4W x1"
+    arguments = "- --ratio 0.9999999 --total 1234.5678..2M --top 1"
+    expect run_command(arguments, input: input) == CommandResult {
+      stdout: """
+        Target: a ratio of 0.9999999, totaling 1.2345678kΩ to 2MΩ, within 2%, from 0 to 70 °C
+        Load: none given, so power ratings aren't checked
+
+        1. ±0.0000929425%, meets the target: 0.999998 to 1
+                       out
+           in ──[1 1%]──┴──[1M 1%]── gnd
+           985.545kΩ to 1.01455MΩ in total
+
+        The best of each size:
+           2 parts  ±0.0000929425%  meets  1 1% over 1M 1%
+
+        """,
+    }
+  })
+}
+
+test "the heading says which figures it has rounded" with scenarios {
+  with_tool(() => {
+    input = "4k7 1% 100ppm 1/4W x1\n2k7 1% 100ppm 1/4W x1"
+    expect run_command("- --ratio 1.2/3.3 --load 10/3V --top 1", input: input) == CommandResult {
+      exit_code: 1,
+      stdout: """
+        Target: a ratio of about 0.363636 within 2%, from 0 to 70 °C
+        Load: about 3.33333V across it
+
+        Nothing meets the target. These come closest.
+
+        1. ±2.19314%, misses the target: 0.35817 to 0.371612
+                          out
+           in ──[4.7k 1%]──┴──[2.7k 1%]── gnd
+           7.29303kΩ to 7.50764kΩ in total
+           4.7k 1% takes up to 967.644µW of its 250mW
+           2.7k 1% takes up to 560.146µW of its 250mW
+
+        The best of each size:
+           2 parts  ±2.19314%  misses  4.7k 1% over 2.7k 1%
+
+        """,
+    }
+
+    expect run_command("drawer --ohms 2/3k --within 1/3% --load 1/7mA").stdout.starts_with("""
+      Target: about 666.667Ω within about 0.333333%, from 0 to 70 °C
+      Load: about 142.857µA through it
+      """)
+  })
+}
+
 test "a load that only the unrated part can take" with scenarios {
   with_tool(() => {
     result = run_command("drawer --ohms 1k --load 1A --temp 25")
