@@ -1,10 +1,26 @@
 // Reads names, diagrams and formulas as someone at the bench would, so that tests can check what
 // would get built. Anything that can't be read is a panic, which fails the test.
+import big { Integer }
 import ./fraction { Fraction }
 import ./model { Wiring }
 import ./network { Join }
 import ./stock { Part, Stock }
 import ./units
+
+// Reads a decimal and its prefix, if it has one. Unlike the program's own reader, this takes any
+// number of digits.
+pub fn read_number(text: Str) -> Fraction {
+  for (prefix, exponent) in [("G", 9), ("M", 6), ("k", 3), ("m", -3), ("µ", -6)] {
+    if text.strip_suffix(prefix) is some(rest) {
+      return read_number(rest).times(Fraction.power_of_ten(exponent))
+    }
+  }
+
+  (whole, after_point) = text.cut('.')
+  places = after_point else ""
+  digits = Integer.parse_decimal("{whole}{places}") else panic("{text} isn't a decimal")
+  Fraction.whole(digits).times(Fraction.power_of_ten(-places.size))
+}
 
 fn is_same(a: Fraction?, b: Fraction?) -> Bool { a?.reduced() == b?.reduced() }
 

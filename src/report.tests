@@ -1,8 +1,8 @@
-// These tests read every line below the report's heading, and hold it against the model.
+// These tests read every line of the report, and hold it against the request and the model.
 import ./bounds { Bounds }
-import ./helpers { Count, Drive, Kind, Wish, request_of, stock_list }
+import ./helpers { Count, Drive, Kind, Wish, request_for, request_of, stock_list }
 import ./model { Figures }
-import ./reader { Bench }
+import ./reader { Bench, read_number }
 import ./request { PartCount }
 import ./search
 import ./shortlist { Length }
@@ -39,6 +39,71 @@ fn shows_error(text: Str, error: Fraction) -> Bool {
 fn shows_bounds(low: Str, high: Str, unit: Str, exact: Bounds) -> Bool {
   is_just_below(units.parse_quantity(low, unit), exact.low)
     and is_just_below(exact.high, units.parse_quantity(high, unit))
+}
+
+type Digit = Int where 1 <= it <= 9
+type Zeros = Int where 0 <= it <= 33
+type Exponent = Int where -45 <= it <= 12
+
+// A figure that's made so as to know its digits: `first`, some zeros and `last`. If it's endless,
+// a third of the last place is added.
+data Given { first: Digit, zeros: Zeros, last: Digit, is_endless: Bool, exponent: Exponent }
+
+fn Given.value(self) -> Fraction {
+  digits = read_number("{@first}.{"0".repeat(@zeros)}{@last}")
+  rest = Fraction(Int(@is_endless), 3).times(Fraction.power_of_ten(-@zeros - 1))
+  digits.plus(rest).times(Fraction.power_of_ten(@exponent))
+}
+
+// Whether `text` gives `scale` times the figure, in full if it can, and says so if it doesn't.
+fn Given.is_stated_by(self, text: Str, scale: Int = 1) -> Bool {
+  exact = @value().times(Fraction(scale))
+  if not @is_endless and @zeros + 2 <= 30 {
+    return not text.starts_with("about") and read_number(text).equals(exact)
+  }
+
+  rounded = text.strip_prefix("about ") else return false
+  digits = rounded.replace(".", "").trim_chars(ascii_set("0GMkm")).trim_suffix("µ")
+  half_step = Fraction(5 * scale).times(Fraction.power_of_ten(@exponent - 6))
+  (digits.size <= 6 or not rounded.contains("."))
+    and exact.minus(half_step).is_at_most(read_number(rounded))
+    and read_number(rounded).is_at_most(exact.plus(half_step))
+}
+
+fn expect_heading(target: Given, low: Given, high: Given, within: Given, load: Given) {
+  total = Bounds { low: low.value(), high: high.value() }
+  divider = Request {
+    ..request_for(:ratio(target.value(), total)),
+    within: within.value(),
+    load: :volts(load.value()),
+  }
+
+  said = read(
+    heading(divider),
+    "Target: a ratio of _, totaling _Ω to _Ω, within _%, at 25 °C\nLoad: _V across it\n",
+  )
+  expect target.is_stated_by(said[0]) and low.is_stated_by(said[1]) and high.is_stated_by(said[2])
+  expect within.is_stated_by(said[3], 100) and load.is_stated_by(said[4])
+
+  resistor = Request { ..request_for(:resistance(target.value())), load: :amps(load.value()) }
+  also = read(heading(resistor), "Target: _Ω within 1%, at 25 °C\nLoad: _A through it\n")
+  expect target.is_stated_by(also[0]) and load.is_stated_by(also[1])
+}
+
+test "each figure in the heading is exact, or says that it isn't" (given: [Given; 5]) {
+  expect_heading(given[0], given[1], given[2], given[3], given[4])
+}
+
+test "a figure of 30 digits is given in full, and one of 31 isn't" {
+  given = Given {
+    first: 9,
+    zeros: each(28, 29),
+    last: 1,
+    is_endless: false,
+    exponent: each(-40, -1, 12),
+  }
+
+  expect_heading(given, given, given, given, given)
 }
 
 fn expected_verdict(figures: Figures, request: Request) -> Str {

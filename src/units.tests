@@ -1,3 +1,5 @@
+import ./reader { read_number }
+
 fn reads_as(parsed: Fraction?, top: Int, bottom: Int = 1) -> Bool {
   parsed is some(number) and number.equals(Fraction(top, bottom))
 }
@@ -55,14 +57,6 @@ test "a printed bound is still a bound, and a close one" (top: Natural, bottom: 
 
 type Exponent = Int where -40 <= it <= 40
 
-// Unlike the program's own reader, this takes any number of digits.
-fn value_of(text: Str) -> Fraction {
-  (whole, after_point) = text.cut('.')
-  places = after_point else ""
-  digits = Integer.parse_decimal("{whole}{places}") else panic("{text} isn't a decimal")
-  Fraction.whole(digits).times(Fraction.power_of_ten(-places.size))
-}
-
 test "a ratio's bounds are rounded outward too, at any scale" (
   digits: Natural,
   exponent: Exponent,
@@ -70,7 +64,8 @@ test "a ratio's bounds are rounded outward too, at any scale" (
 ) {
   scale = Fraction.power_of_ten(exponent)
   number = Fraction(digits).plus(Fraction(nudge, 1_000_000_000)).times(scale)
-  (low, high) = (value_of(decimal(number, :lower_bound)), value_of(decimal(number, :upper_bound)))
+  (low, high) =
+    (read_number(decimal(number, :lower_bound)), read_number(decimal(number, :upper_bound)))
   expect low.is_at_most(number) and number.is_at_most(high)
   expect high.minus(low).is_at_most(number.times(Fraction(1, 100_000)))
 }
