@@ -12,8 +12,6 @@
   never says that a 1k 2% would meet the target.
 - **Must tightness be the reason that a part from stock wins?** Today it needn't. 1k 1% is said to
   win as a tighter part over 1k 1% || 10k 5% for `--ohms 1k`, though that's mostly just off in value.
-- **Should the heading give the request unrounded?** It has six digits, so `--ratio 0.9999999` shows
-  as 1, though the exact figure is what's used. Unrounded, 1.2/3.3 would show as 4/11.
 - **Power ratings need a load,** which the spec doesn't mention. It's given by `--load`. Without
   one there's nothing to hold a rating against, and the report says that power wasn't checked.
 - **Is a divider's limit four parts in all, or four in each leg?** It's taken as four in all.
@@ -28,6 +26,7 @@
 6. The list is in order of worst-case error, and no better network was left out.
 7. When I'm told that a tighter part beats adding another, it does. When I'm told that it doesn't,
    I'm told which network was tried.
+8. The heading never passes off a rounded figure as mine.
 
 ## Other rules
 - Networks that miss the target are listed too, and marked. Those that pass a count, a rating or
@@ -48,5 +47,7 @@
 - `m` is milli and `M` is mega. A number has at most 30 digits, so that the search's float estimates
   can't overflow. Results are printed to six significant digits, and are judged before rounding.
   A part's power is rounded up, but never past its rating.
+- The heading gives a figure in full if a decimal of at most 30 significant digits equals it. Any
+  other follows the word "about", with six digits, or more if it has more before its point.
 - A stock list is refused if it has a part of zero ohms, a tolerance of 100% or more, or a part that
   could drift by 100% or more at the given temperatures.

@@ -9,9 +9,11 @@ import ./request { Request, Target }
 import ./search { Findings }
 import ./shortlist { Suggestion }
 import ./stock { Stock }
-import ./units { Precision }
+import ./units { Precision, exact_or_about }
 
 fn ohms(value: Fraction, precision: Precision) -> Text { units.quantity(value, "Ω", precision) }
+fn voltage(value: Fraction, precision: Precision) -> Text { units.quantity(value, "V", precision) }
+fn current(value: Fraction, precision: Precision) -> Text { units.quantity(value, "A", precision) }
 
 // Writes a value of the same kind as the target's.
 fn amount(target: Target, value: Fraction, precision: Precision) -> Text {
@@ -29,21 +31,22 @@ fn verdict(circuit: Circuit, request: Request) -> Str {
 }
 
 fn heading(request: Request) -> Text {
-  value = amount(request.target, request.target.value(), :nearest)
   target = match request.target {
-    :resistance(_) => value
-    :ratio(_, none) => "a ratio of {value}"
-    :ratio(_, some(total)) =>
-      "a ratio of {value}, totaling {ohms(total.low, :nearest)} to {ohms(total.high, :nearest)},"
+    :resistance(value) => exact_or_about(value, ohms)
+    :ratio(share, none) => "a ratio of {exact_or_about(share, units.decimal)}"
+    :ratio(share, some(total)) => {
+      range = "{exact_or_about(total.low, ohms)} to {exact_or_about(total.high, ohms)}"
+      "a ratio of {exact_or_about(share, units.decimal)}, totaling {range},"
+    }
   }
 
   load = match request.load {
-    some(:volts(volts)) => "{units.quantity(volts, "V", :nearest)} across it"
-    some(:amps(amps)) => "{units.quantity(amps, "A", :nearest)} through it"
+    some(:volts(volts)) => "{exact_or_about(volts, voltage)} across it"
+    some(:amps(amps)) => "{exact_or_about(amps, current)} through it"
     none => "none given, so power ratings aren't checked"
   }
 
-  within = units.percent(request.within, :nearest)
+  within = exact_or_about(request.within, units.percent)
   (coldest, hottest) = (request.temperatures.coldest, request.temperatures.hottest)
   temperatures = if coldest == hottest { "at {hottest}" } else { "from {coldest} to {hottest}" }
   "Target: {target} within {within}, {temperatures} °C\nLoad: {load}\n"

@@ -96,12 +96,16 @@ fn magnitude(number: Fraction) -> Int {
   if number.is_below(Fraction.power_of_ten(guess)) { guess - 1 } else { guess }
 }
 
+// Whether a decimal of at most 30 significant digits equals `number`.
+fn has_exact_decimal(number: Fraction) -> Bool {
+  scaled = number.times(Fraction.power_of_ten(Precision.as_given.digits - 1 - magnitude(number)))
+  scaled.equals(Fraction.whole(scaled.rounded(:floor)))
+}
+
 // A figure from the stock list is never rounded, or two parts could get the same name. So this
 // writes one such as 1/3 as a fraction, and returns none where a decimal will do.
 fn as_fraction(number: Fraction, precision: Precision) -> Text? {
-  if precision != :as_given { return none }
-  scaled = number.times(Fraction.power_of_ten(precision.digits - 1 - magnitude(number)))
-  if scaled.equals(Fraction.whole(scaled.rounded(:floor))) { return none }
+  if precision != :as_given or has_exact_decimal(number) { return none }
   lowest = number.reduced()
   "{lowest.top}/{lowest.bottom}"
 }
@@ -127,6 +131,15 @@ pub fn quantity(number: Fraction, unit: Str, precision: Precision) -> Text {
 
 pub fn percent(share: Fraction, precision: Precision) -> Text {
   "{decimal(share.times(Fraction(100)), precision)}%"
+}
+
+// Has `write` give a number in full, or else round it, after a word that says so.
+pub fn exact_or_about(number: Fraction, write: fn(Fraction, Precision) -> Text) -> Text {
+  if has_exact_decimal(number) {
+    write(number, :as_given)
+  } else {
+    "about {write(number, :nearest)}"
+  }
 }
 
 pub fn ppm(share: Fraction) -> Text { "{decimal(share.times(Fraction(1_000_000)), :as_given)}ppm" }
