@@ -10,6 +10,20 @@ const drawer = """
   10k 0.1% 25ppm  1/8W x1
   """
 
+const example_drawer = """
+  100  5%   250ppm 1W   x4
+  220  5%   250ppm 1/4W x10
+  470  1%   100ppm 1/4W x6
+  1k   1%   100ppm 1/4W x20
+  2k2  1%   100ppm 1/4W x3
+  3k3  5%   250ppm 1/4W x8
+  4k7  1%   100ppm 1/4W x12
+  10k  1%   100ppm 1/4W x25
+  10k  0.1% 25ppm  1/8W x1
+  22k  5%   250ppm 1/4W x7
+  100k 1%   100ppm 1/4W x15
+  """
+
 fn with_tool(scene: fn()) {
   scenarios.run(main, autostart: false, files: [("drawer", drawer)], scene)
 }
@@ -94,6 +108,68 @@ test "the advice says which network it tried to tighten" with scenarios {
             Tightening one part of 1.02k 1% doesn't beat it, even to 0.01%.
 
       """)
+  })
+}
+
+test "another part doesn't help if any smaller size does as well" with scenarios {
+  with_tool(() => {
+    expect run_command("- --ohms 1k --top 1", input: "1k 5% 100ppm 1/4W x3") == CommandResult {
+      exit_code: 1,
+      stdout: """
+        Target: 1kΩ within 2%, from 0 to 70 °C
+        Load: none given, so power ratings aren't checked
+
+        Nothing meets the target. These come closest.
+
+        1. ±5.4725%, misses the target: 945.725Ω to 1.05473kΩ
+           o──[1k 5%]──o
+
+        The best of each size:
+           1 part   ±5.4725%   misses  1k 5%
+           2 parts  ±52.7138%  misses  1k 5% || 1k 5%
+           3 parts  ±36.9517%  misses  1k 5% || (1k 5% + 1k 5%)
+
+        A tighter part, or another part?
+           From 1 part to 2: another part doesn't help.
+           From 1 part to 3: another part doesn't help.
+
+        """,
+    }
+
+    expect run_command("- --ratio 0.5", input: example_drawer).stdout.ends_with("""
+      A tighter part, or another part?
+         From 2 parts to 3: a tighter part from your stock wins, with ±0.834199% against ±1.34882%.
+         From 2 parts to 4: another part doesn't help.
+
+      """)
+  })
+}
+
+test "a part to buy is held against a size that beats all the smaller ones" with scenarios {
+  with_tool(() => {
+    expect run_command("- --ohms 21644 --parts 3 --top 1", input: example_drawer) == CommandResult {
+      exit_code: 1,
+      stdout: """
+        Target: 21.644kΩ within 2%, from 0 to 70 °C
+        Load: none given, so power ratings aren't checked
+
+        Nothing meets the target. These come closest.
+
+        1. ±3.48693%, misses the target: 22.0024kΩ to 22.3988kΩ
+           o──[2.2k 1%]──[10k 0.1%]──[10k 1%]──o
+
+        The best of each size:
+           1 part   ±7.92772%  misses  22k 5%
+           2 parts  ±8.36162%  misses  10k 0.1% + 10k 1%
+           3 parts  ±3.48693%  misses  2.2k 1% + 10k 0.1% + 10k 1%
+
+        A tighter part, or another part?
+           From 1 part to 2: another part doesn't help.
+           From 1 part to 3: a tighter part wins, with ±3.30225% against ±3.48693%.
+              Replace one 22k 5% with a 0.5% part: 22k 0.5%
+
+        """,
+    }
   })
 }
 
