@@ -248,7 +248,7 @@ fn expect_faithful(stock: Stock, request: Request, length: Length) {
     var lines = sections.remove(0).lines()
     expect lines.remove(0) == "A tighter part, or another part?"
     for i in 1..by_size.size {
-      expect_comparison(edit lines, by_size[i - 1], by_size[i], bench, request)
+      expect_comparison(edit lines, model.ranked(by_size[..i])[0], by_size[i], bench, request)
     }
 
     expect lines.is_empty()
@@ -275,6 +275,23 @@ test "the report is true of a full drawer, where some parts look alike" {
   wish = each(Wish.ohms(47), Wish.ohms(123), Wish.ratio(128), Wish.ratio_with_total(77, 40, 200))
   drive = each(Drive.unloaded, Drive.volts(90), Drive.amps(50))
   expect_faithful(drawer, request_of(wish, drive), 12)
+}
+
+// With few kinds of part, a middle size is often the worst.
+test "no smaller network does as well as one that the advice would have me build" (
+  bins: [(Kind, Count); 2],
+  wish: Wish,
+  drive: Drive,
+) {
+  set_time_limit(120s)
+  (drawer, request) = (stock.parse(stock_list(bins)), request_of(wish, drive))
+  best = List.filled_by(4, i => model.best_of_size(i + 1, drawer, request, 1))
+  for line in write(search.find(drawer, request, 1), drawer, request).lines() {
+    [_, size, said] = blanks(line, "   From _ to _: _") else continue
+    if said != "another part wins." and not said.starts_with("a tighter part wins") { continue }
+    at = (size.to_int() else panic("it's a size")) - 1
+    expect best[..at].flat_map(each => each).all(each => best[at][0].error.is_below(each.error))
+  }
 }
 
 type Nearby = Int where 90 <= it <= 110
