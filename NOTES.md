@@ -6,10 +6,6 @@
 - **Should it try tightening every network of a size?** One that isn't the best can win. With
   examples/drawer.txt and `--ohms 4k3`, three parts are said to win with ±1.53%, but 1k 1% + 3.3k at
   0.1% has ±1.28%. Finding those would take a second search.
-- **Should a part to buy be shown when another part doesn't help?** Today it's only shown against a
-  larger network that's better, and each size is only compared with the next. With nothing but 1k 5%
-  parts and `--ohms 1k`, the report says that four parts win over three, though one does as well. It
-  never says that a 1k 2% would meet the target.
 - **Must tightness be the reason that a part from stock wins?** Today it needn't. 1k 1% is said to
   win as a tighter part over 1k 1% || 10k 5% for `--ohms 1k`, though that's mostly just off in value.
 - **Power ratings need a load,** which the spec doesn't mention. It's given by `--load`. Without
@@ -42,8 +38,11 @@
   A part's figures are never rounded, so one that no decimal equals is printed as a fraction: 1/3W.
 - A part to buy keeps the value, drift and rating of the one that it replaces. Its tolerance is one
   of 10, 5, 2, 1, 0.5, 0.25, 0.1, 0.05, 0.02 and 0.01%, and it has to win outright.
-- A tighter part from stock is said to win when the best network of one size beats the best of the
-  next, and its loosest part is tighter than that one's.
+- The best network of each size after the first is compared with the best of all the smaller sizes:
+  the one with the least error, and then the fewest parts.
+- A tighter part from stock is said to win when the smaller network beats the larger, and its
+  loosest part is tighter than that one's.
+- No part to buy is shown where another part doesn't help.
 - `m` is milli and `M` is mega. A number has at most 30 digits, so that the search's float estimates
   can't overflow. Results are printed to six significant digits, and are judged before rounding.
   A part's power is rounded up, but never past its rating.

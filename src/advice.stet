@@ -185,7 +185,7 @@ fn loosest_tolerance(circuit: Circuit) -> Fraction {
   loosest
 }
 
-// Takes the best circuit of some size, and the best one with another part.
+// Takes the best circuit of some size as `larger`, and the best of all that have fewer parts.
 pub fn compare(smaller: Suggestion, larger: Suggestion, request: Request) -> Advice {
   claim (result is :use_tighter_stock)
     == (smaller.error.is_below(larger.error) and has_tighter_parts(smaller.circuit, larger.circuit))

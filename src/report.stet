@@ -128,7 +128,8 @@ fn comparison(
 fn comparisons(best_of_each_size: [Suggestion], stock: Stock, request: Request) -> Text {
   var lines = List<Text>()
   for i in 1..best_of_each_size.size {
-    lines.append(comparison(best_of_each_size[i - 1], best_of_each_size[i], stock, request))
+    smaller = shortlist.best_of(best_of_each_size[..i], request)
+    lines.append(comparison(smaller, best_of_each_size[i], stock, request))
   }
 
   "A tighter part, or another part?\n{indented(lines)}"

@@ -58,6 +58,21 @@ fn outranks(a: Suggestion, b: Suggestion, request: Request) -> Bool {
   request.total_of(b.circuit).low.is_below(request.total_of(a.circuit).low)
 }
 
+pub fn best_of(suggestions: [Suggestion], request: Request) -> Suggestion {
+  require suggestions.size > 0
+  claim suggestions.has(result)
+  claim every other in suggestions { result.may_precede(other) }
+
+  var best = suggestions[0]
+  for done, next in suggestions {
+    invariant every other in suggestions[..done] { best.may_precede(other) }
+
+    if outranks(next, best, request) { best = next }
+  }
+
+  best
+}
+
 pub fn Shortlist.offer(edit self, take circuit: Circuit) {
   offered = Suggestion { error: @request.error_of(circuit), circuit }
   var place = @best.size
