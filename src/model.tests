@@ -194,8 +194,8 @@ pub fn Figures.keeps_limits(self, request: Request) -> Bool {
   true
 }
 
-// Returns the best `length` of all the circuits that have `size` parts.
-pub fn best_of_size(size: Int, stock: Stock, request: Request, length: Int) -> List<Figures> {
+// Returns each circuit of `size` parts that the stock holds, once.
+fn all_of_size(size: Int, stock: Stock, request: Request) -> List<Circuit> {
   parts = stock.bins.map(bin => bin.part)
   circuits = if request.target is :resistance(_) {
     every_resistor(parts, size)
@@ -204,9 +204,13 @@ pub fn best_of_size(size: Int, stock: Stock, request: Request, length: Int) -> L
   }
 
   distinct = Map.of(circuits, circuit => (wiring_of(circuit), circuit)).values()
-  in_stock = distinct.filter(circuit => is_in_stock(circuit, stock))
+  distinct.filter(circuit => is_in_stock(circuit, stock))
+}
+
+// Returns the best `length` of all the circuits that have `size` parts.
+pub fn best_of_size(size: Int, stock: Stock, request: Request, length: Int) -> List<Figures> {
   var best = List<Figures>()
-  for figures in ranked(in_stock.map(circuit => figures_of(circuit, request))) {
+  for figures in ranked(all_of_size(size, stock, request).map(each => figures_of(each, request))) {
     if best.size < length and figures.keeps_limits(request) { best.push(figures) }
   }
 
@@ -232,7 +236,7 @@ fn tightenings(network: Network, tolerance: Fraction) -> List<(Part, Network)> {
 
 // Returns each circuit in which one part is tightened to `tolerance`, with the part that it
 // replaces.
-pub fn upgrades(circuit: Circuit, tolerance: Fraction) -> List<(Part, Circuit)> {
+fn upgrades(circuit: Circuit, tolerance: Fraction) -> List<(Part, Circuit)> {
   tightenings(circuit.whole(), tolerance).map(((part, network)) => {
     if circuit is :divider(_, _) and network is :joined(_, top, bottom) {
       (part, Circuit.divider(top, bottom))
@@ -240,4 +244,39 @@ pub fn upgrades(circuit: Circuit, tolerance: Fraction) -> List<(Part, Circuit)> 
       (part, Circuit.resistor(network))
     }
   })
+}
+
+// A circuit as it's stocked, and its figures once one part is tightened.
+pub data Purchase { stocked: Circuit, replaced: Part, grade: Fraction, figures: Figures }
+
+// Tightens each part of each smaller circuit that's allowed as it's stocked. Returns the purchases
+// that beat `larger` with the loosest grade, then the least error, and then the fewest parts.
+pub fn best_purchases(larger: Figures, stock: Stock, request: Request) -> List<Purchase> {
+  smaller = List.filled_by(larger.circuit.parts().size - 1, i => all_of_size(i + 1, stock, request))
+  var hopeful = smaller.flat_map(each => each), best = List<Purchase>()
+
+  // A circuit that can't win with one grade can't with a looser, which saves most of the work.
+  for hundredths in [1, 2, 5, 10, 25, 50, 100, 200, 500, 1000] {
+    grade = Fraction(hundredths, 10_000).reduced()
+    var winners = List<Purchase>()
+    for stocked in hopeful {
+      for (replaced, circuit) in upgrades(stocked, grade) {
+        figures = figures_of(circuit, request)
+        if figures.error.is_below(larger.error)
+            and figures_of(stocked, request).keeps_limits(request) {
+          winners.push(Purchase { stocked, replaced, grade, figures })
+        }
+      }
+    }
+
+    first = ranked(winners.map(each => each.figures)).first() else break
+    best = winners.filter(
+      each => each.figures.error == first.error
+        and each.stocked.parts().size == first.circuit.parts().size
+    )
+    hopeful = winners.map(each => each.stocked)
+    hopeful.dedup()
+  }
+
+  best
 }

@@ -167,20 +167,6 @@ fn expect_table(section: Str, by_size: [Figures], bench: Bench, request: Request
   }
 }
 
-// Returns the loosest grade that lets `smaller` beat `larger`, and the least error that it gives.
-fn winning_grade(smaller: Figures, larger: Figures, request: Request) -> (Fraction, Fraction)? {
-  for percent in ["10", "5", "2", "1", "0.5", "0.25", "0.1", "0.05", "0.02", "0.01"] {
-    grade = units.parse_percent("{percent}%") else panic("it's a percentage")
-    upgrades = model.upgrades(smaller.circuit, grade)
-    ranked = model.ranked(upgrades.map(((_, circuit)) => model.figures_of(circuit, request)))
-    if ranked.first() is some(best) and best.error.is_below(larger.error) {
-      return (grade.reduced(), best.error)
-    }
-  }
-
-  none
-}
-
 // Takes the lines of one comparison from the front of `lines`.
 fn expect_comparison(
   edit lines: List<Str>,
@@ -197,25 +183,27 @@ fn expect_comparison(
     expect shows_error(errors[0], smaller.error) and shows_error("{errors[1]}%", larger.error)
   } else if smaller.error.is_at_most(larger.error) {
     expect said == "another part doesn't help."
-  } else if winning_grade(smaller, larger, request) is some((grade, error)) {
-    errors = read(said, "a tighter part wins, with ±_ against ±_%.")
-    expect shows_error(errors[0], error) and shows_error("{errors[1]}%", larger.error)
-    purchase = read(lines.remove(0), "      Replace one _ with a _ part: _")
-    expect units.parse_percent(purchase[1])?.reduced() == grade
-    replaced = bench.part_named(purchase[0])
-    built =
-      Bench { ..bench, bought: Part { ..replaced, tolerance: grade } }.read_formula(purchase[2])
-    expect model.upgrades(smaller.circuit, grade).any(((part, circuit)) => {
-      figures = model.figures_of(circuit, request)
-      part == replaced
-        and model.wiring_of(circuit) == built
-        and figures.error == error
-        and figures.keeps_limits(request)
-    })
   } else {
-    expect said == "another part wins."
-    tried = read(lines.remove(0), "      Tightening one part of _ doesn't beat it, even to 0.01%.")
-    expect bench.read_formula(tried[0]) == model.wiring_of(smaller.circuit)
+    purchases = model.best_purchases(larger, bench.stock, request)
+    best = purchases.first() else {
+      expect said == "another part wins."
+      expect lines.remove(0)
+        == "      No smaller network beats it with one part tightened, even to 0.01%."
+      return
+    }
+
+    errors = read(said, "a tighter part wins, with ±_ against ±_%.")
+    expect shows_error(errors[0], best.figures.error) and shows_error("{errors[1]}%", larger.error)
+    purchase = read(lines.remove(0), "      Replace one _ with a _ part: _")
+    expect units.parse_percent(purchase[1])?.reduced() == best.grade
+    replaced = bench.part_named(purchase[0])
+    bought = Part { ..replaced, tolerance: best.grade }
+    built = Bench { ..bench, bought }.read_formula(purchase[2])
+    expect purchases.any(
+      each => each.replaced == replaced
+        and model.wiring_of(each.figures.circuit) == built
+        and each.figures.keeps_limits(request)
+    )
   }
 }
 
@@ -302,18 +290,27 @@ test "no tighter part wins where the report says that none does" (
   ohms: Nearby,
 ) {
   drawer = stock.parse("{values[0]} 1% 0ppm 1\n{values[1]} 20% 0ppm 1\n{ohms}/2 1% 0ppm 2")
-  request = request_of(:ohms(ohms), :unloaded, 2)
-  text = write(search.find(drawer, request, 1), drawer, request)
-  (_, some(said)) = text.cut_text("another part wins.") else return
+  expect_faithful(drawer, request_of(:ohms(ohms), :unloaded, 2), 1)
+}
 
-  // Unless it names a network, it speaks for them all.
-  larger = model.best_of_size(2, drawer, request, 1)[0]
-  bench = Bench { stock: drawer }
-  named =
-    said.cut_text(" one part of ").1.map(rest => bench.read_formula(rest.cut_text(" doesn't").0))
-  for smaller in model.best_of_size(1, drawer, request, drawer.bins.size) {
-    if named is none or named == model.wiring_of(smaller.circuit) {
-      expect winning_grade(smaller, larger, request) is none
-    }
-  }
+table Make | line: Str {
+  cheap    | "20% 100ppm 1W"
+  carbon   | "5% 250ppm 1/4W"
+  weak     | "5% 10ppm 1/8W"
+  film     | "1% 50ppm 1/4W"
+  foil     | "0.05% 2ppm"
+}
+
+type Value = Int where 10 <= it <= 99
+type Few = Int where 1 <= it <= 3
+
+// Parts that are close in value and far apart in tolerance often make tightening pay.
+test "the part to buy is the best for any smaller network that the stock and the limits allow" (
+  bins: [(Value, Make, Few); 4],
+  wish: Wish,
+  drive: Drive,
+) {
+  set_time_limit(120s)
+  lines = bins.map(((ohms, make, count)) => "{ohms} {make.line} {count}")
+  expect_faithful(stock.parse(lines.join("\n")), request_of(wish, drive), 1)
 }
