@@ -19,6 +19,10 @@ pub data Prospect { span: Span, safe_amps: F64 }
 // range of two or more is kept at the index where that range is split.
 pub type Catalog { pub readonly blocks: List<Block>, prospects: List<Prospect> }
 
+pub data Catalogs { singles: Catalog, pairs: Catalog }
+
+pub fn Catalogs.of_size(self, size: Int) -> read Catalog { if size == 1 { @singles } else { @pairs } }
+
 pub fn Block.span(self) -> Span {
   match self {
     :single(piece) => piece.span

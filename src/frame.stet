@@ -1,8 +1,9 @@
 // A circuit of up to four parts is always a core block with up to two more blocks joined around it.
 // A frame is such a circuit with its core still to be chosen.
-import ./catalog { Block }
+import ./catalog { Block, Catalogs, Prospect }
 import ./estimate { Span, Supply }
 import ./network { Circuit, Join, Network }
+import ./request { PartCount, Request, Target }
 import ./stock { Stock }
 
 // How a layer's block connects to all that's inside it. Only the outermost can be a divider's leg.
@@ -11,6 +12,14 @@ pub type Link = joined(Join) | top_leg | bottom_leg
 pub data Layer { link: Link, block: Block }
 
 pub data Frame { layers: List<Layer> = [] }  // The outermost comes first.
+
+// Estimates of the range for a circuit's total resistance, and of its load.
+pub type Limits { total: Span, load: Supply? }
+
+pub fn Limits.of(request: Request) -> Limits {
+  total = if request.target is :ratio(_, some(range)) { Span.of(range) } else { Span.unlimited() }
+  Limits { total, load: request.load.map(load => Supply.of(load)) }
+}
 
 fn Link.join(self) -> Join {
   match self {
@@ -40,7 +49,7 @@ pub fn Frame.value(self, core: Span) -> Span {
 }
 
 // Returns the supply that reaches the core, or none if one of the frame's own parts overheats.
-pub fn Frame.supply_to(self, core: Span, load: Supply) -> Supply? {
+fn Frame.supply_to(self, core: Span, load: Supply) -> Supply? {
   var supply = load
   for depth, layer in @layers {
     join = layer.link.join()
@@ -52,7 +61,7 @@ pub fn Frame.supply_to(self, core: Span, load: Supply) -> Supply? {
   supply
 }
 
-pub fn Frame.has_stock_for(self, block: Block, stock: Stock) -> Bool {
+fn Frame.has_stock_for(self, block: Block, stock: Stock) -> Bool {
   (first, last) = block.bins()
   [first, last].all(
     bin => block.count_from(bin) + @layers.sum(layer => layer.block.count_from(bin))
@@ -63,7 +72,7 @@ pub fn Frame.has_stock_for(self, block: Block, stock: Stock) -> Bool {
 // Of all the ways to write one network, this picks the one whose branches are in the stock's order.
 // It says whether `block` may come next, where `join` connects it to its partner or to what's
 // inside.
-pub fn Frame.is_in_order(self, block: Block, join: Join?) -> Bool {
+fn Frame.is_in_order(self, block: Block, join: Join?) -> Bool {
   innermost = @layers.last() else return true
   :joined(outer_join) = innermost.link else return true
   match innermost.block {
@@ -72,6 +81,20 @@ pub fn Frame.is_in_order(self, block: Block, join: Join?) -> Bool {
     // A pair that's joined as its frame is can be written as two single layers instead.
     :pair(_, _, _) => join != outer_join and innermost.block.bins() <= block.bins()
   }
+}
+
+// Returns false only if each core that the prospect stands for would pass a rating or the total.
+pub fn Frame.may_keep(self, limits: Limits, core: Prospect) -> Bool {
+  if not @total(core.span).may_be_inside(limits.total) { return false }
+  load = limits.load else return true
+  @supply_to(core.span, load) is some(supply) and not core.overheats(supply)
+}
+
+// Whether `core` is in its order and in stock here, and seems to keep every rating.
+pub fn Frame.can_take(self, core: Block, limits: Limits, stock: Stock) -> Bool {
+  if not @is_in_order(core, core.join()) or not @has_stock_for(core, stock) { return false }
+  load = limits.load else return true
+  @supply_to(core.span(), load) is some(supply) and not core.overheats(supply)
 }
 
 pub fn Frame.circuit(self, core: Block, stock: Stock) -> Circuit {
@@ -86,4 +109,62 @@ pub fn Frame.circuit(self, core: Block, stock: Stock) -> Circuit {
   }
 
   :resistor(inside)
+}
+
+// Visits each frame of the circuits that have `size` parts, with how many of those its core has.
+pub fn for_each(
+  size: PartCount,
+  target: Target,
+  catalogs: Catalogs,
+  stock: Stock,
+  visit: fn(Frame, Int),
+) {
+  var frame = Frame {}
+  if target is :resistance(_) { return frame.fill(size, catalogs, stock, visit) }
+
+  // A higher total wins a tie, so starting from the top soon settles them.
+  for single in reverse catalogs.singles.blocks {
+    if size >= 2 { frame.fill_inside(:top_leg, single, size - 1, catalogs, stock, visit) }
+    if size >= 3 { frame.fill_inside(:bottom_leg, single, size - 1, catalogs, stock, visit) }
+  }
+
+  if size == 4 {
+    for pair in reverse catalogs.pairs.blocks {
+      frame.fill_inside(:top_leg, pair, 2, catalogs, stock, visit)
+    }
+  }
+}
+
+// Visits the frames for every network of `size` parts inside this one.
+fn Frame.fill(edit self, size: Int, catalogs: Catalogs, stock: Stock, visit: fn(Frame, Int)) {
+  if size <= 2 { return visit(self, size) }
+
+  for join in Join.all {
+    for single in catalogs.singles.blocks {
+      if @is_in_order(single, join) {
+        @fill_inside(:joined(join), single, size - 1, catalogs, stock, visit)
+      }
+    }
+
+    if size == 4 {
+      for pair in catalogs.pairs.blocks {
+        if pair.join() != join { @fill_inside(:joined(join), pair, 2, catalogs, stock, visit) }
+      }
+    }
+  }
+}
+
+fn Frame.fill_inside(
+  edit self,
+  link: Link,
+  block: Block,
+  size: Int,
+  catalogs: Catalogs,
+  stock: Stock,
+  visit: fn(Frame, Int),
+) {
+  if not @has_stock_for(block, stock) { return }
+  @layers.push(Layer { link, block })
+  @fill(size, catalogs, stock, visit)
+  _ = @layers.pop()
 }
