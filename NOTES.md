@@ -1,11 +1,6 @@
 # Notes
 
 ## Open questions about the spec
-- **What is a tighter part?** It could be one that's in stock, or one to buy. The report shows both.
-  For one to buy, it only tries changing a single part of the best network of each size.
-- **Should it try tightening every network of a size?** One that isn't the best can win. With
-  examples/drawer.txt and `--ohms 4k3`, three parts are said to win with ±1.53%, but 1k 1% + 3.3k at
-  0.1% has ±1.28%. Finding those would take a second search.
 - **Must tightness be the reason that a part from stock wins?** Today it needn't. 1k 1% is said to
   win as a tighter part over 1k 1% || 10k 5% for `--ohms 1k`, though that's mostly just off in value.
 - **Power ratings need a load,** which the spec doesn't mention. It's given by `--load`. Without
@@ -20,9 +15,11 @@
 4. No part in a suggestion can ever take more power than it's rated for.
 5. I never see the same network twice, however its parts are rearranged.
 6. The list is in order of worst-case error, and no better network was left out.
-7. When I'm told that a tighter part beats adding another, it does. When I'm told that it doesn't,
-   I'm told which network was tried.
-8. The heading never passes off a rounded figure as mine.
+7. When I'm told that a tighter part beats adding another, it does, and what I'd build keeps every
+   count, rating and `--total`.
+8. When I'm told that another part wins, no smaller network that my stock and limits allow beats it,
+   as it is or with one part tightened to any of the grades.
+9. The heading never passes off a rounded figure as mine.
 
 ## Other rules
 - Networks that miss the target are listed too, and marked. Those that pass a count, a rating or
@@ -38,6 +35,10 @@
   A part's figures are never rounded, so one that no decimal equals is printed as a fraction: 1/3W.
 - A part to buy keeps the value, drift and rating of the one that it replaces. Its tolerance is one
   of 10, 5, 2, 1, 0.5, 0.25, 0.1, 0.05, 0.02 and 0.01%, and it has to win outright.
+- It may replace one part of any network with fewer parts than the larger one, if that network keeps
+  the counts, the ratings and `--total` as it's stocked. The loosest grade that wins is taken, then
+  the least error, and then the fewest parts. Any that still tie will do. Its formula keeps the order
+  that the network has as it's stocked.
 - The best network of each size after the first is compared with the best of all the smaller sizes:
   the one with the least error, and then the fewest parts.
 - A tighter part from stock is said to win when the smaller network beats the larger, and its

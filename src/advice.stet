@@ -6,12 +6,12 @@ import ./fraction { Fraction }
 import ./network { Circuit, Network }
 import ./physics { Built, Sample, branch_amps }
 import ./rational { Rational }
-import ./request { Request }
+import ./request { Request, can_be_built }
 import ./shortlist { Suggestion }
-import ./stock { Part }
+import ./stock { Part, Stock }
 
 // The tolerances that resistors are sold in, from the loosest.
-const grades: List<Fraction> =
+pub const grades: List<Fraction> =
   [1000, 500, 200, 100, 50, 25, 10, 5, 2, 1].map(parts => Fraction(parts, 10_000).reduced())
 
 pub const tightest_grade: Fraction = grades[grades.size - 1]
@@ -23,7 +23,7 @@ pub type Advice =
   | use_tighter_stock     // The smaller circuit already wins, and its loosest part is tighter.
   | keep_as_is            // The larger circuit is no better, for some other reason.
   | buy_tighter(Upgrade)  // The larger circuit is better, but not once a part is upgraded.
-  | add_part              // No single upgrade of the smaller circuit beats the larger one.
+  | add_part              // No single upgrade of a smaller circuit beats the larger one.
 
 // Whether `bought` is `replaced` with a tighter `tolerance`, and is otherwise the same.
 pub spec fn is_tighter_version(bought: Part, replaced: Part, tolerance: Fraction) -> Bool {
@@ -71,6 +71,27 @@ pub spec fn cannot_win(
       error.value().is_at_most(upgrade.error.value())
     }
   }
+}
+
+spec fn none_can_win(
+  circuits: [Circuit],
+  tolerance: Fraction,
+  error: Fraction,
+  request: Request,
+) -> Bool {
+  every circuit in circuits { cannot_win(circuit, tolerance, error, request) }
+}
+
+// Whether it has fewer parts than `larger`, and keeps every count and limit as it's stocked.
+pub spec fn may_be_tightened(
+  circuit: Circuit,
+  larger: Circuit,
+  stock: Stock,
+  request: Request,
+) -> Bool {
+  circuit.whole().size() < larger.whole().size()
+    and can_be_built(circuit, stock)
+    and request.keeps_limits(circuit)
 }
 
 // Replaces the part at `position`, counting from the left. There may be none there.
@@ -128,29 +149,71 @@ fn upgrades(circuit: Circuit, tolerance: Fraction, request: Request) -> List<Upg
   found
 }
 
-// Looser parts cost less, so this returns the best upgrade of the loosest grade that's enough.
-fn cheapest_upgrade(circuit: Circuit, error_to_beat: Fraction, request: Request) -> Upgrade? {
+fn Upgrade.outranks(self, other: Upgrade) -> Bool {
+  if not @error.equals(other.error) { return @error.is_below(other.error) }
+  @circuit.parts().size < other.circuit.parts().size
+}
+
+// Of the upgrades to `grade` that win, returns the one with the least error, and then the fewest
+// parts.
+pub fn best_upgrade(
+  circuits: [Circuit],
+  grade: Fraction,
+  error_to_beat: Fraction,
+  request: Request,
+) -> Upgrade? {
   claim if result is some(upgrade) {
-    upgrade.is_of(circuit, request) and upgrade.error.is_below(error_to_beat)
+    upgrade.tolerance == grade
+      and upgrade.error.is_below(error_to_beat)
+      and any circuit in circuits { upgrade.is_of(circuit, request) }
+  } else {
+    none_can_win(circuits, grade, error_to_beat, request)
+  }
+
+  var best: Upgrade? = none
+  for done, circuit in circuits {
+    invariant if best is some(upgrade) {
+      upgrade.tolerance == grade
+        and upgrade.error.is_below(error_to_beat)
+        and any earlier in circuits { upgrade.is_of(earlier, request) }
+    } else {
+      none_can_win(circuits[..done], grade, error_to_beat, request)
+    }
+
+    options = upgrades(circuit, grade, request)
+    var winners = options.filter(option => option.error.is_below(error_to_beat))
+    winners.sort_with((a, b) => a.outranks(b))
+    winner = winners.first() else {
+      proof no_other_upgrade_wins(options, circuit, grade, error_to_beat, request)
+      continue
+    }
+
+    if not (best is some(earlier) and not winner.outranks(earlier)) { best = winner }
+  }
+
+  best
+}
+
+// Looser parts cost less, so this returns the best upgrade of the loosest grade that's enough.
+fn cheapest_upgrade(circuits: [Circuit], error_to_beat: Fraction, request: Request) -> Upgrade? {
+  claim if result is some(upgrade) {
+    upgrade.error.is_below(error_to_beat)
+      and any circuit in circuits { upgrade.is_of(circuit, request) }
   }
 
   claim if result is some(upgrade) {
     any i, grade in grades {
       grade == upgrade.tolerance
-        and every looser in grades[..i] { cannot_win(circuit, looser, error_to_beat, request) }
+        and every looser in grades[..i] { none_can_win(circuits, looser, error_to_beat, request) }
     }
   } else {
-    every grade in grades { cannot_win(circuit, grade, error_to_beat, request) }
+    every grade in grades { none_can_win(circuits, grade, error_to_beat, request) }
   }
 
   for i, grade in grades {
-    invariant every looser in grades[..i] { cannot_win(circuit, looser, error_to_beat, request) }
+    invariant every looser in grades[..i] { none_can_win(circuits, looser, error_to_beat, request) }
 
-    options = upgrades(circuit, grade, request)
-    var winners = options.filter(option => option.error.is_below(error_to_beat))
-    winners.sort_with((a, b) => a.error.is_below(b.error))
-    if winners.first() is some(best) { return best }
-    proof no_other_upgrade_wins(options, circuit, grade, error_to_beat, request)
+    if best_upgrade(circuits, grade, error_to_beat, request) is some(best) { return best }
   }
 
   none
@@ -185,38 +248,62 @@ fn loosest_tolerance(circuit: Circuit) -> Fraction {
   loosest
 }
 
-// Takes the best circuit of some size as `larger`, and the best of all that have fewer parts.
-pub fn compare(smaller: Suggestion, larger: Suggestion, request: Request) -> Advice {
+// Takes the best circuit of some size as `larger`, and the best of all that have fewer parts. The
+// part to buy may go in that one, or in any of the `contenders` that may be tightened.
+pub fn compare(
+  smaller: Suggestion,
+  larger: Suggestion,
+  contenders: [Circuit],
+  stock: Stock,
+  request: Request,
+) -> Advice {
+  spec offered = [smaller.circuit] + contenders
   claim (result is :use_tighter_stock)
     == (smaller.error.is_below(larger.error) and has_tighter_parts(smaller.circuit, larger.circuit))
   claim (result is :use_tighter_stock | :keep_as_is) == smaller.error.is_at_most(larger.error)
   claim if result is :add_part {
-    every grade in grades { cannot_win(smaller.circuit, grade, larger.error, request) }
+    every grade in grades {
+      every circuit in offered {
+        if may_be_tightened(circuit, larger.circuit, stock, request) {
+          cannot_win(circuit, grade, larger.error, request)
+        }
+      }
+    }
   }
 
   claim if result is :buy_tighter(upgrade) {
-    upgrade.is_of(smaller.circuit, request) and upgrade.error.is_below(larger.error)
-  }
-
-  claim if result is :buy_tighter(upgrade) and request.keeps_limits(smaller.circuit) {
-    request.keeps_limits(upgrade.circuit)
-  } by {
-    if result is :buy_tighter(upgrade) and request.keeps_limits(smaller.circuit) {
-      upgrade_keeps_limits(upgrade, smaller.circuit, request)
+    upgrade.error.is_below(larger.error) and any circuit in offered {
+      upgrade.is_of(circuit, request) and may_be_tightened(circuit, larger.circuit, stock, request)
     }
   }
+
+  claim if result is :buy_tighter(upgrade) { request.keeps_limits(upgrade.circuit) }
 
   // The part to buy has the first of the grades that can win.
   claim if result is :buy_tighter(upgrade) {
     any i, grade in grades {
       grade == upgrade.tolerance and every looser in grades[..i] {
-        cannot_win(smaller.circuit, looser, larger.error, request)
+        every circuit in offered {
+          if may_be_tightened(circuit, larger.circuit, stock, request) {
+            cannot_win(circuit, looser, larger.error, request)
+          }
+        }
       }
     }
   }
 
   if larger.error.is_below(smaller.error) {
-    upgrade = cheapest_upgrade(smaller.circuit, larger.error, request) else return :add_part
+    allowed = ([smaller.circuit] + contenders).filter(
+      circuit => circuit.parts().size < larger.circuit.parts().size
+        and request.allows(circuit, stock)
+    )
+    upgrade = cheapest_upgrade(allowed, larger.error, request) else return :add_part
+    prove every circuit in allowed {
+      if upgrade.is_of(circuit, request) { request.keeps_limits(upgrade.circuit) }
+    } by {
+      if upgrade.is_of(circuit, request) { upgrade_keeps_limits(upgrade, circuit, request) }
+    }
+
     return :buy_tighter(upgrade)
   }
 

@@ -3,12 +3,24 @@ import ./bounds
 import ./search
 import ./units
 
+fn stock_of(parts: [Part]) -> Stock {
+  lines = parts.map(part => {
+    rating = part.rating.map(watts => units.quantity(watts, "W", :as_given)) else ""
+    (ohms, tolerance) =
+      (units.decimal(part.ohms, :as_given), units.percent(part.tolerance, :as_given))
+    "{ohms} {tolerance} {units.ppm(part.drift)} {rating} 1"
+  })
+
+  stock.parse(lines.join("\n"))
+}
+
+fn suggestion(circuit: Circuit, request: Request) -> Suggestion {
+  Suggestion { circuit, error: request.error_of(circuit) }
+}
+
 fn advice_for(request: Request, smaller: Circuit, larger: Circuit) -> Advice {
-  compare(
-    Suggestion { circuit: smaller, error: request.error_of(smaller) },
-    Suggestion { circuit: larger, error: request.error_of(larger) },
-    request,
-  )
+  drawer = stock_of(smaller.parts() + larger.parts())
+  compare(suggestion(smaller, request), suggestion(larger, request), [], drawer, request)
 }
 
 fn advice_for_1k(smaller: Network, larger: Network) -> Advice {
@@ -53,6 +65,23 @@ test "the upgrade goes to the part that matters most, in either leg of a divider
     and upgrade.circuit == :divider(ideal("1k"), series(small, one("900 2% 0ppm")))
 }
 
+test "of two contenders, the looser grade wins, then the lesser error, and then the fewer parts" {
+  request = request_for(:resistance(Fraction(1000)))
+  (stocked, bought, other) = each(
+    (one("1004 5% 0ppm"), one("1004 0.5% 0ppm"), one("1008 5% 0ppm")),
+    (one("1004 5% 0ppm"), one("1004 0.5% 0ppm"), one("1004.5 5% 0ppm")),
+    (one("1004 5% 0ppm"), one("1004 0.5% 0ppm"), series(ideal("2.01"), one("1002 5% 0ppm"))),
+  )
+  larger = Circuit.resistor(series(two_halves("1%"), one("1u 1% 0ppm")))
+  smaller = suggestion(:resistor(ideal("2k")), request)
+  contenders = [Circuit.resistor(stocked), Circuit.resistor(other)]
+  drawer = stock_of(stocked.parts() + other.parts())
+  either_way = each(contenders[..], contenders.reversed())
+  expect compare(smaller, suggestion(larger, request), either_way, drawer, request)
+      is :buy_tighter(upgrade)
+    and upgrade.circuit == :resistor(bought)
+}
+
 type Level = Int where 1 <= it <= 255
 
 test "an upgrade changes one part, and keeps every rating" (ohms: Level, volts: Level) {
@@ -62,9 +91,10 @@ test "an upgrade changes one part, and keeps every rating" (ohms: Level, volts: 
     load: :volts(Fraction(volts, 32)),
   }
 
-  by_size = search.find(stock.parse(lines), request, 1).best_of_each_size
+  drawer = stock.parse(lines)
+  by_size = search.find(drawer, request, 1).best_of_each_size
   for i in 1..by_size.size {
-    :buy_tighter(upgrade) = compare(by_size[i - 1], by_size[i], request) else continue
+    :buy_tighter(upgrade) = compare(by_size[i - 1], by_size[i], [], drawer, request) else continue
     (before, after) = (by_size[i - 1].circuit.parts(), upgrade.circuit.parts())
     changed = List.filled_by(before.size, at => at).filter(at => before[at] != after[at])
     expect changed.map(at => before[at]) == [upgrade.replaced]

@@ -21,12 +21,39 @@ pub type Catalog { pub readonly blocks: List<Block>, prospects: List<Prospect> }
 
 pub data Catalogs { singles: Catalog, pairs: Catalog }
 
-pub fn Catalogs.of_size(self, size: Int) -> read Catalog { if size == 1 { @singles } else { @pairs } }
+// What a catalog's spans may shrink to, once one part of each block is tightened. `pieces` has the
+// tightened span for each bin, and `ranges` is indexed as the prospects are.
+pub type Narrowest { pieces: List<Span>, ranges: List<Span> }
+
+pub fn Catalogs.of_size(self, size: Int) -> read Catalog {
+  if size == 1 { @singles } else { @pairs }
+}
 
 pub fn Block.span(self) -> Span {
   match self {
     :single(piece) => piece.span
     :pair(join, first, second) => first.span.joined(join, second.span)
+  }
+}
+
+// Gives each piece the span that `spans` has for its bin.
+pub fn Block.with_spans(self, spans: [Span]) -> Block {
+  match self {
+    :single(piece) => :single(Piece { ..piece, span: spans[piece.bin] })
+    :pair(join, first, second) => :pair(
+      join,
+      Piece { ..first, span: spans[first.bin] },
+      Piece { ..second, span: spans[second.bin] },
+    )
+  }
+}
+
+// However one of its pieces is tightened, the block's span still covers this one.
+pub fn Block.narrowest(self, tightened: [Span]) -> Span {
+  match self {
+    :single(piece) => tightened[piece.bin]
+    :pair(join, first, second) => tightened[first.bin].joined(join, second.span)
+      .intersection(first.span.joined(join, tightened[second.bin]))
   }
 }
 
@@ -155,11 +182,51 @@ fn Catalog.summarize(edit self, start: Int, end: Int) -> Prospect {
   @prospects[middle]
 }
 
+pub fn Catalog.narrowest(self, tightened: [Span]) -> Narrowest {
+  var narrowest = Narrowest {
+    pieces: tightened,
+    ranges: List.filled(@blocks.size, Span.unlimited()),
+  }
+
+  if @blocks.size > 0 { _ = narrowest.summarize(@blocks, 0, @blocks.size) }
+  narrowest
+}
+
+fn Narrowest.summarize(edit self, blocks: [Block], start: Int, end: Int) -> Span {
+  if end - start == 1 { return blocks[start].narrowest(@pieces) }
+  middle = (start + end) / 2
+  (left, right) = (@summarize(blocks, start, middle), @summarize(blocks, middle, end))
+  @ranges[middle] = left.intersection(right)
+  @ranges[middle]
+}
+
+fn Catalog.prospect_of(self, start: Int, end: Int) -> Prospect {
+  if end - start == 1 { @blocks[start].prospect() } else { @prospects[(start + end) / 2] }
+}
+
+fn Narrowest.span_of(self, blocks: [Block], start: Int, end: Int) -> Span {
+  if end - start == 1 { blocks[start].narrowest(@pieces) } else { @ranges[(start + end) / 2] }
+}
+
 // Returns the blocks whose prospects pass `may_fit`. If that refuses a prospect, it has to refuse
 // any with a wider span or fewer safe amps too.
 pub fn Catalog.matching(self, may_fit: fn(Prospect) -> Bool) -> List<Block> {
   var found = List<Block>()
-  if @blocks.size > 0 { @collect(0, @blocks.size, edit found, may_fit) }
+  @collect(0, @blocks.size, edit found, (start, end) => may_fit(@prospect_of(start, end)))
+  found
+}
+
+// The same, but `may_fit` also gets what each prospect's span may shrink to.
+pub fn Catalog.matching_tightened(
+  self,
+  narrowest: Narrowest,
+  may_fit: fn(Prospect, Span) -> Bool,
+) -> List<Block> {
+  var found = List<Block>()
+  @collect(0, @blocks.size, edit found, (start, end) => {
+    may_fit(@prospect_of(start, end), narrowest.span_of(@blocks, start, end))
+  })
+
   found
 }
 
@@ -168,13 +235,11 @@ fn Catalog.collect(
   start: Int,
   end: Int,
   edit found: List<Block>,
-  may_fit: fn(Prospect) -> Bool,
+  range_may_fit: fn(Int, Int) -> Bool,
 ) {
+  if start == end or not range_may_fit(start, end) { return }
+  if end - start == 1 { return found.push(@blocks[start]) }
   middle = (start + end) / 2
-  if end - start == 1 {
-    if may_fit(@blocks[start].prospect()) { found.push(@blocks[start]) }
-  } else if may_fit(@prospects[middle]) {
-    @collect(start, middle, edit found, may_fit)
-    @collect(middle, end, edit found, may_fit)
-  }
+  @collect(start, middle, edit found, range_may_fit)
+  @collect(middle, end, edit found, range_may_fit)
 }

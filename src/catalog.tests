@@ -24,6 +24,16 @@ test "the index finds the same blocks as testing each one" (low: u8, width: u8, 
     )
 }
 
+test "the index finds each block that fits with one part tightened" (low: u8, width: u8) {
+  window = Span { low: F64(low), high: F64(low) + F64(width) }
+  tightened =
+    drawer().bins.map(bin => bin.part.ohms.to_float()).map(ohms => Span { low: ohms, high: ohms })
+  pairs = Catalog.of_pairs(drawer(), temperatures)
+  found =
+    pairs.matching_tightened(pairs.narrowest(tightened), (_, span) => span.may_be_inside(window))
+  expect found == pairs.blocks.filter(block => block.narrowest(tightened).may_be_inside(window))
+}
+
 test "a block's estimates agree with the exact rules" (choice: u8, level: u8, is_voltage: Bool) {
   stock = drawer()
   blocks =

@@ -17,7 +17,7 @@ pub fn Cutoff.unlimited() -> Cutoff {
 // Takes the last circuit on the shortlist.
 pub fn Cutoff.of(last: Suggestion, request: Request) -> Cutoff {
   (low, high) = request.target.window(last.error)
-  window = Span { low: low.to_float(), high: high.to_float() }
+  window = Span.around(request.target, last.error)
   one = Fraction(1)
   if request.target is :resistance(_) or not low.is_positive() or not high.is_below(one) {
     return Cutoff { ..Cutoff.unlimited(), window }

@@ -1,8 +1,10 @@
 // Float versions of the bounds and the power rule, which let the search skip hopeless circuits
 // quickly. They never decide that a circuit is good, and they err toward letting one through.
 import ./bounds { Bounds }
+import ./fraction { Fraction }
 import ./network { Join }
 import ./power { Load }
+import ./request { Target }
 
 // An estimate is a few dozen sums, products and quotients of positive numbers, each of which is off
 // by about 1e-16 at most. Nothing is subtracted, so those errors only add up.
@@ -15,6 +17,12 @@ pub data Span { low: F64, high: F64 }
 
 pub fn Span.of(bounds: Bounds) -> Span {
   Span { low: bounds.low.to_float(), high: bounds.high.to_float() }
+}
+
+// Returns the values that are within `error` of the target.
+pub fn Span.around(target: Target, error: Fraction) -> Span {
+  (low, high) = target.window(error)
+  Span { low: low.to_float(), high: high.to_float() }
 }
 
 pub fn Span.unlimited() -> Span { Span { low: 0.0, high: F64.infinity() } }

@@ -48,6 +48,11 @@ pub fn Frame.value(self, core: Span) -> Span {
   }
 }
 
+// Gives each of its pieces the span that `spans` has for its bin.
+pub fn Frame.with_spans(self, spans: [Span]) -> Frame {
+  Frame { layers: @layers.map(layer => Layer { ..layer, block: layer.block.with_spans(spans) }) }
+}
+
 // Returns the supply that reaches the core, or none if one of the frame's own parts overheats.
 fn Frame.supply_to(self, core: Span, load: Supply) -> Supply? {
   var supply = load
@@ -124,8 +129,13 @@ pub fn for_each(
 
   // A higher total wins a tie, so starting from the top soon settles them.
   for single in reverse catalogs.singles.blocks {
-    if size >= 2 { frame.fill_inside(:top_leg, single, size - 1, catalogs, stock, visit) }
-    if size >= 3 { frame.fill_inside(:bottom_leg, single, size - 1, catalogs, stock, visit) }
+    if size >= 2 {
+      frame.fill_inside(:top_leg, single, size - 1, catalogs, stock, visit)
+    }
+
+    if size >= 3 {
+      frame.fill_inside(:bottom_leg, single, size - 1, catalogs, stock, visit)
+    }
   }
 
   if size == 4 {

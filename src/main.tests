@@ -194,6 +194,14 @@ test "the part to buy may go in a divider's leg" with scenarios {
   })
 }
 
+test "the part to buy keeps the place of the one that it replaces" with scenarios {
+  with_tool(() => {
+    input = "1k 1% 0ppm 1\n1k 5% 0ppm 1\n500 1% 0ppm 2"
+    expect run_command("- --ohms 2k --parts 3", input: input).stdout
+      .ends_with("Replace one 1k 5% with a 0.5% part: 1k 1% + 1k 0.5%\n")
+  })
+}
+
 test "a network that passes a rating as stocked isn't tightened" with scenarios {
   with_tool(() => {
     input = """

@@ -96,22 +96,22 @@ fn table_of_sizes(best_of_each_size: [Suggestion], stock: Stock, request: Reques
 fn comparison(
   smaller: Suggestion,
   larger: Suggestion,
+  contenders: [Circuit],
   stock: Stock,
   request: Request,
 ) -> List<Text> {
   step = "From {size_text(smaller.circuit)} to {larger.circuit.parts().size}"
   (before, after) = (error_text(smaller.error), error_text(larger.error))
-  match advice.compare(smaller, larger, request) {
+  match advice.compare(smaller, larger, contenders, stock, request) {
     :use_tighter_stock => [
       "{step}: a tighter part from your stock wins, with {before} against {after}.",
     ]
     :keep_as_is => ["{step}: another part doesn't help."]
     :add_part => {
-      tried = diagram.formula(smaller.circuit, stock)
       grade = units.percent(advice.tightest_grade, :as_given)
       [
         "{step}: another part wins.",
-        "   Tightening one part of {tried} doesn't beat it, even to {grade}.",
+        "   No smaller network beats it with one part tightened, even to {grade}.",
       ]
     }
     :buy_tighter(upgrade) => {
@@ -125,11 +125,12 @@ fn comparison(
   }
 }
 
-fn comparisons(best_of_each_size: [Suggestion], stock: Stock, request: Request) -> Text {
+fn comparisons(findings: Findings, stock: Stock, request: Request) -> Text {
+  by_size = findings.best_of_each_size
   var lines = List<Text>()
-  for i in 1..best_of_each_size.size {
-    smaller = shortlist.best_of(best_of_each_size[..i], request)
-    lines.append(comparison(smaller, best_of_each_size[i], stock, request))
+  for i in 1..by_size.size {
+    smaller = shortlist.best_of(by_size[..i], request)
+    lines.append(comparison(smaller, by_size[i], findings.contenders, stock, request))
   }
 
   "A tighter part, or another part?\n{indented(lines)}"
@@ -156,6 +157,6 @@ pub fn write(findings: Findings, stock: Stock, request: Request) -> Text {
 
   by_size = findings.best_of_each_size
   sections.push(table_of_sizes(by_size, stock, request))
-  if by_size.size > 1 { sections.push(comparisons(by_size, stock, request)) }
+  if by_size.size > 1 { sections.push(comparisons(findings, stock, request)) }
   sections.join("\n")
 }

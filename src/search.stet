@@ -2,10 +2,12 @@
 // could beat the shortlist's cutoff, so n kinds of part take about n² log n steps and not n⁴.
 import random
 import ./catalog { Block, Catalog, Catalogs }
+import ./contender
 import ./cutoff { Cutoff }
 import ./estimate { Span }
 import ./fraction { Fraction }
 import ./frame { Frame, Limits }
+import ./network { Circuit }
 import ./request { PartCount, Request }
 import ./shortlist { Length, Shortlist, Suggestion, has_no_repeats, is_ranked }
 import ./stock { Stock }
@@ -17,6 +19,7 @@ const batch_size = 1024
 pub data Findings {
   best: List<Suggestion>,
   best_of_each_size: List<Suggestion>,  // The smallest comes first. A size may be missing.
+  contenders: List<Circuit>,            // These are the most worth tightening to beat one of those.
 }
 
 data Candidate { frame: Frame, core: Block, value: Span }
@@ -93,6 +96,25 @@ fn Search.judge_waiting(edit self) {
   }
 }
 
+// A part to buy is only weighed against a size that beats all the smaller ones as they're stocked.
+fn find_contenders(
+  best_of_each_size: [Suggestion],
+  catalogs: Catalogs,
+  stock: Stock,
+  request: Request,
+) -> List<Circuit> {
+  var contenders = List<Circuit>()
+  for i in 1..best_of_each_size.size {
+    (smaller, larger) = (shortlist.best_of(best_of_each_size[..i], request), best_of_each_size[i])
+    if larger.error.is_below(smaller.error)
+        and contender.find(larger, catalogs, stock, request) is some(circuit) {
+      contenders.push(circuit)
+    }
+  }
+
+  contenders
+}
+
 // Finds the best `length` circuits.
 pub fn find(stock: Stock, request: Request, length: Length) -> Findings {
   claim every suggestion in result.best { suggestion.is_sound(stock, request) }
@@ -113,5 +135,6 @@ pub fn find(stock: Stock, request: Request, length: Length) -> Findings {
     if search.shortlist.best.first() is some(best) { best_of_each_size.push(best) }
   }
 
-  Findings { best: overall.best, best_of_each_size }
+  contenders = find_contenders(best_of_each_size, catalogs, stock, request)
+  Findings { best: overall.best, best_of_each_size, contenders }
 }

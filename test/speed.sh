@@ -53,3 +53,10 @@ for ratio in 0.003 0.66; do is_quick e96 --ratio $ratio --top 100; done
 is_quick e96 --ratio 0.5 --top 100
 is_quick e96 --ratio 0.5 --total 1k..1M --temp 25
 is_quick one_is_tighter --ratio 0.5 --load 5V --top 20
+
+# With loose parts, every grade has to be tried, or else a great many smaller networks win.
+series 96 0 6 '20% 100ppm 1/4W x20' > loose
+is_quick loose --ohms 1G
+is_quick loose --ohms 3141
+is_quick loose --ohms 10k --load 84V
+is_quick loose --ratio 0.66 --total 10k..100k
