@@ -1,11 +1,7 @@
 # Notes
 
 ## Open questions about the spec
-- **Must tightness be the reason that a part from stock wins?** Today it needn't. 1k 1% is said to
-  win as a tighter part over 1k 1% || 10k 5% for `--ohms 1k`, though that's mostly just off in value.
-- **Power ratings need a load,** which the spec doesn't mention. It's given by `--load`. Without
-  one there's nothing to hold a rating against, and the report says that power wasn't checked.
-- **Is a divider's limit four parts in all, or four in each leg?** It's taken as four in all.
+None.
 
 ## Rules that must always hold
 1. Whichever parts I pull from the drawer, at any temperature in my range, what I build is inside
@@ -30,9 +26,12 @@
 - Networks that are wired differently are different, even if their values are equal, such as
   (a + a) || (a + a) and (a || a) + (a || a).
 - A line of the stock list, and its comment, ends at LF, CR LF or CR.
+- A divider has at most four parts in all.
+- Ratings are checked against `--load`. Without one, the report says that they weren't.
 - Lines for the same part add up. A part with no rating has no power limit, and the report says so.
 - A part's name gives its drift and rating only if another stocked part has its value and tolerance.
   A part's figures are never rounded, so one that no decimal equals is printed as a fraction: 1/3W.
+- A tighter part may be one in stock or one to buy.
 - A part to buy keeps the value, drift and rating of the one that it replaces. Its tolerance is one
   of 10, 5, 2, 1, 0.5, 0.25, 0.1, 0.05, 0.02 and 0.01%, and it has to win outright.
 - It may replace one part of any network with fewer parts than the larger one, if that network keeps
@@ -42,7 +41,7 @@
 - The best network of each size after the first is compared with the best of all the smaller sizes:
   the one with the least error, and then the fewest parts.
 - A tighter part from stock is said to win when the smaller network beats the larger, and its
-  loosest part is tighter than that one's.
+  loosest part is tighter than that one's, even if tightness isn't the reason.
 - No part to buy is shown where another part doesn't help.
 - `m` is milli and `M` is mega. A number has at most 30 digits, so that the search's float estimates
   can't overflow. Results are printed to six significant digits, and are judged before rounding.
