@@ -229,6 +229,7 @@ proof fn loosest_parts_decide(circuit: Circuit, rival: Circuit, own: Rational, r
   if rivals.is_at_most(own) {
     prove every j in 0..rival.whole().size() { tolerance_at(rival, j).is_at_most(own) }
   } else {
+    // The rival's loosest part is looser than each of the circuit's.
     prove every i in 0..circuit.whole().size() { not rivals.is_at_most(tolerance_at(circuit, i)) }
   }
 }

@@ -35,6 +35,7 @@ proof fn straying_is_bounded(
     .is_between(low.times(whole(1).minus(limit)), high.times(whole(1).plus(limit)))
   claim low.times(whole(1).minus(limit)).is_positive()
 
+  // Both factors are bounded, so their product is.
   prove whole(1).plus(share).is_between(whole(1).minus(limit), whole(1).plus(limit))
 
   rational.product_grows(low, whole(1).minus(limit), x, whole(1).plus(share))

@@ -171,7 +171,7 @@ proof fn closer_match_in_integers(x: Int, closer: Int, ohms: Int) {
   claim x * (closer + ohms) * (closer + ohms) <= closer * (x + ohms) * (x + ohms)
 
   // This is the right side minus the left, and its two factors have the same sign.
-  prove (closer - x) * (ohms * ohms - x * closer) >= 0 by { cases x <= closer <= ohms }
+  prove (closer - x) * (ohms * ohms - x * closer) >= 0
 }
 
 // The power that a part of `x` ohms takes from one volt behind `ohms`.
