@@ -36,8 +36,8 @@ None.
   of 10, 5, 2, 1, 0.5, 0.25, 0.1, 0.05, 0.02 and 0.01%, and it has to win outright.
 - It may replace one part of any network with fewer parts than the larger one, if that network keeps
   the counts, the ratings and `--total` as it's stocked. The loosest grade that wins is taken, then
-  the least error, and then the fewest parts. Any that still tie will do. Its formula keeps the order
-  that the network has as it's stocked.
+  the least error, and then the fewest parts. Any that still tie will do. Its formula keeps the
+  order that the network has as it's stocked.
 - The best network of each size after the first is compared with the best of all the smaller sizes:
   the one with the least error, and then the fewest parts.
 - A tighter part from stock is said to win when the smaller network beats the larger, and its

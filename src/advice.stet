@@ -188,7 +188,8 @@ pub fn best_upgrade(
       continue
     }
 
-    if not (best is some(earlier) and not winner.outranks(earlier)) { best = winner }
+    if best is some(earlier) and not winner.outranks(earlier) { continue }
+    best = winner
   }
 
   best
