@@ -16,6 +16,11 @@ None.
 8. When I'm told that another part wins, no smaller network that my stock and limits allow beats it,
    as it is or with one part tightened to any of the grades.
 9. The heading never passes off a rounded figure as mine.
+10. A board's pick list is exactly what its drawn networks need for all copies, and never more of a
+    part than I have.
+11. Each network that's drawn for a board meets its target and keeps its limits, and none with fewer
+    parts would have, from what was left.
+12. With the parts to buy, I can build every copy of the drawn and the short networks together.
 
 ## Other rules
 - Networks that miss the target are listed too, and marked. Those that pass a count, a rating or
@@ -50,3 +55,18 @@ None.
   other follows the word "about", with six digits, or more if it has more before its point.
 - A stock list is refused if it has a part of zero ohms, a tolerance of 100% or more, or a part that
   could drift by 100% or more at the given temperatures.
+- A board's targets are served from the tightest `--within` to the loosest, with ties in the board's
+  order. Each takes the network with the fewest parts that meets it from what's left, for every
+  copy, then the least error, and then the ties above. No choice is revisited.
+- A target with no such network takes nothing. It's short if an unlimited supply of the parts whose
+  counts began above zero would give it one, which is chosen in the same way.
+- A board's names differ by case, so R1 and r1 are two targets. Its options are spelled as on the
+  command line, so `--ohms=1k` will do, but a line may give each only once.
+- A board's comments, blank lines and line ends are as in the stock list. One that isn't UTF-8 is
+  unreadable.
+- A default on the command line has to be well formed even if every line overrides it. Drift is only
+  checked at the temperatures that a line ends up with, and against every part that began in stock.
+- A mistake in the command line is reported before one in the stock list, and that before one in
+  the board.
+- In a board's report, a part keeps its name after its twin has run out. A line of the stock list
+  with a count of zero is no twin, as without a board.
