@@ -19,11 +19,21 @@ pub data Prospect { span: Span, safe_amps: F64 }
 // range of two or more is kept at the index where that range is split.
 pub type Catalog { pub readonly blocks: List<Block>, prospects: List<Prospect> }
 
+// The pairs take long to index, so a search for one or two parts may leave them empty.
 pub data Catalogs { singles: Catalog, pairs: Catalog }
 
 // What a catalog's spans may shrink to, once one part of each block is tightened. `pieces` has the
 // tightened span for each bin, and `ranges` is indexed as the prospects are.
 pub type Narrowest { pieces: List<Span>, ranges: List<Span> }
+
+pub fn Catalogs.without_pairs(stock: Stock, temperatures: Temperatures) -> Catalogs {
+  Catalogs { singles: Catalog.of_singles(stock, temperatures), pairs: Catalog.of([]) }
+}
+
+// Returns the most parts that one of its blocks has.
+pub fn Catalogs.largest_size(self) -> Int {
+  if @pairs.blocks.is_empty() { 1 } else { 2 }
+}
 
 pub fn Catalogs.of_size(self, size: Int) -> read Catalog {
   if size == 1 { @singles } else { @pairs }

@@ -14,6 +14,11 @@ pub fn Cutoff.unlimited() -> Cutoff {
   Cutoff { window: Span.unlimited(), low_total: 0.0, most_swing: none }
 }
 
+// Lets through whatever may meet the target.
+pub fn Cutoff.within(request: Request) -> Cutoff {
+  Cutoff { ..Cutoff.unlimited(), window: Span.around(request.target, request.within) }
+}
+
 // Takes the last circuit on the shortlist.
 pub fn Cutoff.of(last: Suggestion, request: Request) -> Cutoff {
   (low, high) = request.target.window(last.error)

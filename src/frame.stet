@@ -76,12 +76,12 @@ fn Frame.has_stock_for(self, block: Block, stock: Stock) -> Bool {
 
 // Of all the ways to write one network, this picks the one whose branches are in the stock's order.
 // It says whether `block` may come next, where `join` connects it to its partner or to what's
-// inside.
+// inside. A core of one part has no join but its frame's.
 fn Frame.is_in_order(self, block: Block, join: Join?) -> Bool {
   innermost = @layers.last() else return true
   :joined(outer_join) = innermost.link else return true
   match innermost.block {
-    :single(piece) => join != outer_join or piece.bin <= block.bins().0
+    :single(piece) => (join else outer_join) != outer_join or piece.bin <= block.bins().0
 
     // A pair that's joined as its frame is can be written as two single layers instead.
     :pair(_, _, _) => join != outer_join and innermost.block.bins() <= block.bins()
@@ -147,7 +147,7 @@ pub fn for_each(
 
 // Visits the frames for every network of `size` parts inside this one.
 fn Frame.fill(edit self, size: Int, catalogs: Catalogs, stock: Stock, visit: fn(Frame, Int)) {
-  if size <= 2 { return visit(self, size) }
+  if size <= catalogs.largest_size() { return visit(self, size) }
 
   for join in Join.all {
     for single in catalogs.singles.blocks {

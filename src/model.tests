@@ -217,6 +217,16 @@ pub fn best_of_size(size: Int, stock: Stock, request: Request, length: Int) -> L
   best
 }
 
+// Returns the best circuit of the smallest size that can meet the target.
+pub fn smallest(stock: Stock, request: Request) -> Figures? {
+  for size in 1..=request.max_parts {
+    best = best_of_size(size, stock, request, 1).first() else continue
+    if best.error.is_at_most(request.within) { return best }
+  }
+
+  none
+}
+
 pub fn ranked(take all: List<Figures>) -> List<Figures> {
   all.sort_with((a, b) => a.comes_before(b))
   all

@@ -33,9 +33,9 @@ type Search {
   waiting: List<Candidate> = [],
 }
 
-fn Search.new(take shortlist: Shortlist) -> Search {
+fn Search.new(take shortlist: Shortlist, take first_cutoff: Cutoff) -> Search {
   Search {
-    cutoff: Cutoff.unlimited(),
+    cutoff: first_cutoff,
     least_swings: shortlist.stock.bins.map(
       bin => cutoff.least_swing(bin.part, shortlist.request.temperatures)
     ),
@@ -129,7 +129,7 @@ pub fn find(stock: Stock, request: Request, length: Length) -> Findings {
 
   var overall = Shortlist(stock, request, length), best_of_each_size = List<Suggestion>()
   for size in 1..=request.max_parts {
-    var search = Search(Shortlist(stock, request, length))
+    var search = Search(Shortlist(stock, request, length), Cutoff.unlimited())
     search.run(catalogs, stock, size)
     for suggestion in search.shortlist.best { overall.offer(suggestion.circuit) }
     if search.shortlist.best.first() is some(best) { best_of_each_size.push(best) }
@@ -137,4 +137,26 @@ pub fn find(stock: Stock, request: Request, length: Length) -> Findings {
 
   contenders = find_contenders(best_of_each_size, catalogs, stock, request)
   Findings { best: overall.best, best_of_each_size, contenders }
+}
+
+// Of the circuits that meet the target, finds the best of those with the fewest parts.
+pub fn find_smallest(stock: Stock, request: Request) -> Suggestion? {
+  claim if result is some(found) {
+    found.is_sound(stock, request) and request.guarantees(found.circuit, request.within)
+  }
+
+  var catalogs = Catalogs.without_pairs(stock, request.temperatures)
+  for size in 1..=request.max_parts {
+    if size == 3 {
+      catalogs.pairs = Catalog.of_pairs(stock, request.temperatures)
+    }
+
+    var search = Search(Shortlist(stock, request, 1), Cutoff.within(request))
+    search.run(catalogs, stock, size)
+    if search.shortlist.best.first() is some(best) and request.is_met_by(best.circuit) {
+      return best
+    }
+  }
+
+  none
 }

@@ -1,5 +1,5 @@
 import ./fraction { Fraction }
-import ./helpers { Count, Drive, Kind, Wish, ideal, request_for, request_of, stock_list }
+import ./helpers { Count, Drive, Kind, Level, Wish, ideal, request_for, request_of, stock_list }
 import ./model { Figures }
 import ./power { Load }
 import ./request { Target }
@@ -96,4 +96,43 @@ test "finds what trying every circuit finds, with the most extreme numbers that 
   strength = each(most, least)
   load = each(Load.volts(strength), Load.amps(strength))
   expect_same_as_model(drawer, Request { ..request_for(target), load }, 3)
+}
+
+fn expect_smallest_as_model(stock: Stock, request: Request) {
+  (found, expected) = (find_smallest(stock, request), model.smallest(stock, request))
+  expect (found is none) == (expected is none)
+  if (found, expected) is (some(own), some(best)) { expect_as_good([own], [best], stock, request) }
+}
+
+test "the smallest circuit that meets the target is the one that trying them all finds" (
+  bins: [(Kind, Count); 3],
+  wish: Wish,
+  drive: Drive,
+  max_size: PartCount,
+  percent: Level,
+) {
+  set_time_limit(120s)
+  request = Request { ..request_of(wish, drive, max_size), within: Fraction(percent, 100) }
+  expect_smallest_as_model(stock.parse(stock_list(bins)), request)
+}
+
+test "a size meets a target at just its least error, and not at a hair less" (
+  bins: [(Kind, Count); 3],
+  wish: Wish,
+  drive: Drive,
+  size: PartCount,
+) {
+  set_time_limit(120s)
+  (drawer, request) = (stock.parse(stock_list(bins)), request_of(wish, drive, size))
+  best = model.best_of_size(size, drawer, request, 1).first() else return
+  for share in [Fraction(1), Fraction(1).minus(Fraction.power_of_ten(-25))] {
+    expect_smallest_as_model(drawer, Request { ..request, within: best.error.times(share) })
+  }
+}
+
+test "the smallest circuit has its parts in the same order as in a list" {
+  drawer = stock.parse("30 1% 0ppm 1\n60 0% 0ppm 1\n1k 0.5% 0ppm 1")
+  (ohms, size) = each((90, 2), (20, 2), (1060, 2), (1020, 3))
+  request = Request { ..request_for(:resistance(Fraction(ohms))), max_parts: size }
+  expect find_smallest(drawer, request) == find(drawer, request, 1).best[0]
 }
