@@ -21,12 +21,7 @@ fn read_stock(file: cli.FileOrDash, temperatures: Temperatures) -> Stock {
     fail BadStock { message: "line {e.line_number} of the stock list: {e.problem.message}" }
   }
 
-  if stock.bins.first_where(bin => not bounds.has_bounds(bin.part, temperatures)) is some(bin) {
-    fail BadStock {
-      message: "{stock.name(bin.part)} would drift by 100% or more at these temperatures",
-    }
-  }
-
+  if bounds.drift_problem(stock, temperatures) is some(message) { fail BadStock { message } }
   stock
 }
 

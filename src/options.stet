@@ -31,6 +31,17 @@ pub Options is cli.Cli {
   load as "--load LOAD"
 }
 
+// One target's options, as they're written on the command line or on a line of a board.
+pub data Terms {
+  ohms: Text? = none,
+  ratio: Text? = none,
+  total: Text? = none,
+  load: Text? = none,
+  within: Text,
+  temp: Text,
+  parts: PartCount,
+}
+
 pub table Mistake | message: LogLine {
   target          | "give either --ohms or --ratio"
   ohms            | "--ohms has to be a resistance above zero, such as 470 or 3k14"
@@ -68,7 +79,7 @@ fn parse_load(text: Str) -> Load? {
   Load.amps(try Positive.of(try units.parse_quantity(text, "A")))
 }
 
-fn Options.target(self) -> Target {
+fn Terms.target(self) -> Target {
   match (@ohms, @ratio) {
     (some(text), none) => {
       if @total is not none { fail Mistake.stray_total }
@@ -84,7 +95,7 @@ fn Options.target(self) -> Target {
   }
 }
 
-pub fn Options.request(self) -> Request {
+pub fn Terms.request(self) -> Request {
   claim if succeeds { result.max_parts == @parts }
 
   Request {
@@ -94,4 +105,18 @@ pub fn Options.request(self) -> Request {
     load: if @load is some(text) { parse_load(text) else fail Mistake.load } else { none },
     max_parts: @parts,
   }
+}
+
+pub fn Options.request(self) -> Request {
+  claim if succeeds { result.max_parts == @parts }
+
+  Terms {
+    ohms: @ohms,
+    ratio: @ratio,
+    total: @total,
+    load: @load,
+    within: @within,
+    temp: @temp,
+    parts: @parts,
+  }.request()
 }

@@ -55,8 +55,7 @@ fn parse_part(words: [Str]) -> Part {
 
 // Lines for the same part add up, or its networks would be listed once for each line.
 fn add_line(edit counts: Map<Part, Int>, line: Str) {
-  (entry, _comment) = line.cut('#')
-  var words = entry.words().list()
+  var words = line.words().list()
   count_word = words.pop() else return
   part = parse_part(words)
   count = count_word.trim_prefix("x").parse_digits(10) else fail Problem.count
@@ -74,10 +73,15 @@ fn Part.comes_before(self, other: Part) -> Bool {
   other_rating.is_below(rating)
 }
 
-// Reads lines such as "4k7 1% 100ppm 250mW x12". A # starts a comment.
+// Returns every line, up to any # that starts a comment. A board's lines are split by this too.
+pub fn uncommented_lines(text: Str) -> List<Text> {
+  text.replace("\r\n", "\n").replace("\r", "\n").lines().map(line => "{line.cut('#').0}")
+}
+
+// Reads lines such as "4k7 1% 100ppm 250mW x12".
 pub fn parse(text: Str) -> Stock {
   var counts = Map<Part, Int>()
-  for index, line in text.replace("\r\n", "\n").replace("\r", "\n").lines() {
+  for index, line in uncommented_lines(text) {
     add_line(edit counts, line) catch problem { fail BadLine { line_number: index + 1, problem } }
   }
 
