@@ -1,10 +1,12 @@
 // Short ways for tests to write parts, networks and requests.
+import ./board { Entry }
 import ./bounds { Bounds, Temperatures }
 import ./fraction { Fraction }
 import ./network { Circuit, Join, Network }
+import ./options { Terms }
 import ./power { Load }
 import ./request { PartCount, Request, Target }
-import ./stock { Part }
+import ./stock { Part, Stock }
 
 // Takes a line of a stock list without its count.
 pub fn part(line: Str) -> Part { stock.parse("{line} 1").bins[0].part }
@@ -97,4 +99,31 @@ pub fn request_of(wish: Wish, drive: Drive, max_parts: PartCount = 4) -> Request
     max_parts,
     temperatures: Temperatures { coldest: 0, hottest: 70 },
   }
+}
+
+// These are loose enough that most targets can be met, and few enough that they often tie.
+pub table Within | percent: Int {
+  close          | 6
+  near           | 25
+  far            | 60
+  anywhere       | 300
+}
+
+pub type Need = (Wish, Drive, Within, PartCount)
+
+// Names the targets T0, T1 and so on.
+pub fn board_of(needs: [Need]) -> List<Entry> {
+  List.filled_by(needs.size, at => {
+    (wish, drive, within, max_parts) = needs[at]
+    request = Request {
+      ..request_of(wish, drive, max_parts),
+      within: Fraction(within.percent, 100),
+    }
+
+    Entry { name: "T{at}", request }
+  })
+}
+
+pub fn read_board(text: Str, stock: Stock) -> List<Entry> {
+  board.parse(text, Terms { within: "2%", temp: "25", parts: 4 }, stock)
 }

@@ -149,6 +149,12 @@ pub fn Circuit.whole(self) -> Network {
 
 pub fn Circuit.parts(self) -> List<Part> { @whole().parts() }
 
+pub fn Circuit.count_of(self, part: Part) -> Int {
+  claim result == @whole().uses_of(part)
+
+  @parts().count(each => each == part)
+}
+
 // Moving a part across a divider's output makes a different circuit.
 pub fn Circuit.is_rearrangement_of(self, other: Circuit) -> Bool {
   claim if @is_same_as(other) { result }

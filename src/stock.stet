@@ -103,6 +103,17 @@ pub fn Stock.count_of(self, part: Part) -> Int {
   @bins.first_where(bin => bin.part == part)?.count else 0
 }
 
+// Gives each bin a new count, and leaves out any that's then empty.
+pub fn Stock.recounted(self, new_count: pure fn(Bin) -> Int) -> Stock {
+  var bins = List<Bin>()
+  for bin in @bins {
+    count = new_count(bin)
+    if count > 0 { bins.push(Bin { part: bin.part, count }) }
+  }
+
+  Stock { bins }
+}
+
 // Names a part by its value and tolerance. Where another bin has the same ones, it adds the drift
 // and the rating, so that a name always says which drawer to open.
 pub fn Stock.name(self, part: Part) -> Text {

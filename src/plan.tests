@@ -1,0 +1,104 @@
+import ./diagram
+import ./helpers { Kind, Need, board_of, read_board }
+import ./model
+import ./request { Request }
+
+fn outline(stock_list: Str, board: Str, copies: Copies = 1) -> List<Text> {
+  drawer = stock.parse(stock_list)
+  serve(read_board(board, drawer), drawer, copies).map(outcome => match outcome {
+    :drawn(found) => diagram.formula(found.circuit, drawer)
+    :short(found) => "short of {diagram.formula(found.circuit, drawer)}"
+    :unmet => "unmet"
+  })
+}
+
+test "the tightest target is served first, and a tie goes to the earlier line" {
+  board = "A --ohms 1k --within 9%\nB --ohms 1k --within 6/2%\nC --ohms 1k --within 3%"
+  expect outline("1k 1% 0ppm 1\n1k 2% 0ppm 1\n1k 3% 0ppm 1", board) == ["1k 3%", "1k 1%", "1k 2%"]
+}
+
+test "ties keep the board's order on a long board" {
+  board = List.filled_by(60, at => "T{at} --ohms 1k --within {2 - at % 2}%").join("\n")
+  expect outline("1k 1% 0ppm 45", board)
+    == List<Text>.filled_by(60, at => if at % 2 == 1 or at < 30 {
+      "1k 1%"
+    } else {
+      "short of 1k 1%"
+    })
+}
+
+test "fewer parts beat less error, and less error beats a higher total" {
+  expect outline("1k 2% 0ppm 1\n500 0% 0ppm 2", "A --ohms 1k") == ["1k 2%"]
+  board = "A --ratio 0.5\nB --ratio 0.5\nC --ratio 0.5"
+  expect outline("1 0% 0ppm 2\n2 1% 0ppm 2\n3 1% 0ppm 2", board)
+    == ["1 0% over 1 0%", "3 1% over 3 1%", "2 1% over 2 1%"]
+}
+
+test "a choice isn't revisited, even if that would serve another target" {
+  board = "A --ohms 1k\nB --ohms 1k --parts 1"
+  expect outline("1k 1% 0ppm 1\n500 1% 0ppm 2", board) == ["1k 1%", "short of 1k 1%"]
+}
+
+test "a network needs its parts for every copy, and a short target takes none" {
+  (count, first, second) = each(
+    (2, "short of 1k 1% + 1k 1%", "short of 1k 1%"),
+    (5, "short of 1k 1% + 1k 1%", "1k 1%"),
+    (8, "1k 1% + 1k 1%", "short of 1k 1%"),
+    (9, "1k 1% + 1k 1%", "1k 1%"),
+  )
+  expect outline("1k 1% 0ppm {count}", "A --ohms 2k\nB --ohms 1k", 3) == [first, second]
+}
+
+test "only a part whose count began above zero may be bought" {
+  expect outline("1k 1% 0ppm 1\n4k 1% 0ppm 0", "A --ohms 4k\nB --ohms 4k --parts 3")
+    == ["short of 1k 1% + 1k 1% + 1k 1% + 1k 1%", "unmet"]
+  expect outline("", "A --ohms 1k") == ["unmet"]
+}
+
+type FewCopies = Int where 1 <= it <= 3
+type Supply = Int where 0 <= it <= 9
+
+fn stock_of(lines: [(Kind, Int)]) -> Stock {
+  stock.parse(lines.map(((kind, count)) => "{kind.line} {count}").join("\n"))
+}
+
+fn expect_best(found: Suggestion, stock: Stock, request: Request) {
+  figures = model.figures_of(found.circuit, request)
+  expect model.smallest(stock, request)?.rank() == figures.rank()
+  expect model.is_in_stock(found.circuit, stock) and figures.keeps_limits(request)
+}
+
+// Circuits may tie on all that they're ranked by, so this follows the plan's own choices, and has
+// the model judge each against what was left for it.
+test "each target gets what trying every circuit finds, in its turn" (
+  bins: [(Kind, Supply); 3],
+  needs: [Need; 4],
+  copies: FewCopies,
+) {
+  set_time_limit(120s)
+  var left = Map.of(bins, ((kind, count)) => (kind, Int(count)))
+  (drawer, board) = (stock_of(left.map((kind, count) => (kind, count))), board_of(needs))
+  plenty = stock_of(left.map((kind, count) => (kind, 4 * count)))
+  outcomes = serve(board, drawer, copies)
+  for at in [0, 1, 2, 3].sorted_by(at => (needs[at].2.percent, at)) {
+    request = board[at].request
+    at_hand =
+      stock_of(left.map((kind, count) => (kind, [1, 2, 3, 4].count(n => n * copies <= count))))
+    match outcomes[at] {
+      :drawn(found) => {
+        expect_best(found, at_hand, request)
+        for kind in left.keys() {
+          left[kind] -= copies
+            * found.circuit.parts().count(part => part == helpers.part(kind.line))
+        }
+      }
+      :short(found) => {
+        expect model.smallest(at_hand, request) is none
+        expect_best(found, plenty, request)
+      }
+      :unmet => expect model.smallest(plenty, request) is none
+    }
+  }
+
+  expect left.all((_, count) => count >= 0)
+}
