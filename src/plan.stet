@@ -2,7 +2,7 @@
 import ./board { Entry }
 import ./search
 import ./shortlist { Suggestion }
-import ./stock { Stock }
+import ./stock { Part, Stock }
 
 pub type Copies = Int where 1 <= it <= 1_000_000
 
@@ -10,6 +10,21 @@ pub type Outcome =
   | drawn(Suggestion)  // Its parts come out of the stock.
   | short(Suggestion)  // It takes nothing, but this would do if there were more of the same parts.
   | unmet
+
+// The rows of the two lists. A count is for all copies, and `users` are targets' names.
+pub data Pick { part: Part, count: Int, left: Int, users: List<Text> }
+pub data Purchase { part: Part, count: Int, users: List<Text> }
+
+// The outcomes are in the board's order, and the rows are in the stock's.
+pub data Plan { outcomes: List<Outcome>, picks: List<Pick>, purchases: List<Purchase> }
+
+fn Outcome.takes(self, part: Part) -> Int {
+  if self is :drawn(found) { found.circuit.count_of(part) } else { 0 }
+}
+
+fn Outcome.wants(self, part: Part) -> Int {
+  if self is :short(found) { found.circuit.count_of(part) } else { 0 }
+}
 
 // Returns the targets' positions, from the tightest --within to the loosest. The sort is stable.
 fn serving_order(board: [Entry]) -> List<Int> {
@@ -19,7 +34,7 @@ fn serving_order(board: [Entry]) -> List<Int> {
 }
 
 // Returns what each target gets, in the board's order.
-pub fn serve(board: [Entry], stock: Stock, copies: Copies) -> List<Outcome> {
+fn serve(board: [Entry], stock: Stock, copies: Copies) -> List<Outcome> {
   unlimited = stock.recounted(_ => Int.max_value())
   var left_per_copy = stock.recounted(bin => bin.count / copies)
   var outcomes = List.filled(board.size, Outcome.unmet)
@@ -35,3 +50,37 @@ pub fn serve(board: [Entry], stock: Stock, copies: Copies) -> List<Outcome> {
 
   outcomes
 }
+
+// Takes how many of a part each target uses.
+fn users(board: [Entry], uses: [Int]) -> List<Text> {
+  var names = List<Text>()
+  for at, entry in board {
+    if uses[at] > 0 { names.push(entry.name) }
+  }
+
+  names
+}
+
+pub fn make(board: [Entry], stock: Stock, copies: Copies) -> Plan {
+  outcomes = serve(board, stock, copies)
+  var picks = List<Pick>(), purchases = List<Purchase>()
+  for bin in stock.bins {
+    part = bin.part
+    taken = outcomes.map(outcome => outcome.takes(part))
+    count = copies * taken.sum()
+    left = bin.count - count
+    if count > 0 {
+      picks.push(Pick { part, count, left, users: users(board, taken) })
+    }
+
+    wanted = outcomes.map(outcome => outcome.wants(part))
+    missing = copies * wanted.sum() - left
+    if missing > 0 {
+      purchases.push(Purchase { part, count: missing, users: users(board, wanted) })
+    }
+  }
+
+  Plan { outcomes, picks, purchases }
+}
+
+pub fn Plan.is_complete(self) -> Bool { @outcomes.all(outcome => outcome is :drawn(_)) }

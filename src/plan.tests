@@ -102,3 +102,60 @@ test "each target gets what trying every circuit finds, in its turn" (
 
   expect left.all((_, count) => count >= 0)
 }
+
+fn plan_of(stock_list: Str, board: Str, copies: Copies) -> Plan {
+  drawer = stock.parse(stock_list)
+  make(read_board(board, drawer), drawer, copies)
+}
+
+test "short targets share what's left, and a part that has enough left isn't bought" {
+  plan = plan_of("1k 0% 0ppm 9\n4k7 0% 0ppm 3", "B --ohms 5k7\nA --ohms 1k\nC --ohms 9k4", 4)
+  (small, large) = (helpers.part("1k 0% 0ppm"), helpers.part("4k7 0% 0ppm"))
+  expect plan.picks == [Pick { part: small, count: 4, left: 5, users: ["A"] }]
+  expect plan.purchases == [Purchase { part: large, count: 9, users: ["B", "C"] }]
+}
+
+test "the largest count and the most copies don't overflow" {
+  plan = plan_of("1k 0% 0ppm {Int.max_value()}", "A --ohms 4k", 1_000_000)
+  expect plan.picks is [pick] and pick.count == 4_000_000 and plan.is_complete()
+}
+
+test "the lists are what building each copy by hand would take, and would lack" (
+  bins: [(Kind, Supply); 4],
+  needs: List<Need>,
+  copies: FewCopies,
+) {
+  set_time_limit(120s)
+  (drawer, board) = (stock_of(bins.map(((kind, count)) => (kind, Int(count)))), board_of(needs))
+  plan = make(board, drawer, copies)
+  var picked = List<(Part, Text)>(), needed = List<(Part, Text)>()
+  for at, outcome in plan.outcomes {
+    for _ in 0..copies {
+      match outcome {
+        :drawn(found) => picked.append(found.circuit.parts().map(part => (part, board[at].name)))
+        :short(found) => needed.append(found.circuit.parts().map(part => (part, board[at].name)))
+        :unmet => {}
+      }
+    }
+  }
+
+  var picks = List<Pick>(), purchases = List<Purchase>()
+  for bin in drawer.bins {
+    part = bin.part
+    var takers = picked.filter(each => each.0 == part).map(each => each.1)
+    var waiting = needed.filter(each => each.0 == part).map(each => each.1)
+    (count, lack) = (takers.size, takers.size + waiting.size - bin.count)
+    expect count <= bin.count
+    takers.dedup()
+    waiting.dedup()
+    if count > 0 {
+      picks.push(Pick { part, count, left: bin.count - count, users: takers })
+    }
+
+    if lack > 0 {
+      purchases.push(Purchase { part, count: lack, users: waiting })
+    }
+  }
+
+  expect plan.picks == picks and plan.purchases == purchases
+}
