@@ -1,9 +1,11 @@
 // Words the findings for a terminal.
 import unicode
 import ./advice
+import ./board { Entry }
 import ./diagram
 import ./fraction { Fraction }
 import ./network { Circuit }
+import ./plan { Copies, Outcome, Plan }
 import ./power { Heat }
 import ./request { Request, Target }
 import ./search { Findings }
@@ -30,7 +32,7 @@ fn verdict(circuit: Circuit, request: Request) -> Str {
   if request.is_met_by(circuit) { "meets" } else { "misses" }
 }
 
-fn heading(request: Request) -> Text {
+fn heading(request: Request, name: Str = "Target") -> Text {
   target = match request.target {
     :resistance(value) => exact_or_about(value, ohms)
     :ratio(share, none) => "a ratio of {exact_or_about(share, units.decimal)}"
@@ -49,7 +51,7 @@ fn heading(request: Request) -> Text {
   within = exact_or_about(request.within, units.percent)
   (coldest, hottest) = (request.temperatures.coldest, request.temperatures.hottest)
   temperatures = if coldest == hottest { "at {hottest}" } else { "from {coldest} to {hottest}" }
-  "Target: {target} within {within}, {temperatures} °C\nLoad: {load}\n"
+  "{name}: {target} within {within}, {temperatures} °C\nLoad: {load}\n"
 }
 
 fn heat_text(heat: Heat, stock: Stock) -> Text {
@@ -63,7 +65,7 @@ fn heat_text(heat: Heat, stock: Stock) -> Text {
   "{name} takes up to {if is_at_limit { limit } else { most }} of its {limit}"
 }
 
-fn entry(rank: Int, suggestion: Suggestion, stock: Stock, request: Request) -> Text {
+fn entry(suggestion: Suggestion, stock: Stock, request: Request) -> Text {
   circuit = suggestion.circuit
   extremes = request.bounds_of(circuit)
   low = amount(request.target, extremes.low, :lower_bound)
@@ -77,7 +79,7 @@ fn entry(rank: Int, suggestion: Suggestion, stock: Stock, request: Request) -> T
   for heat in request.heat_of(circuit) { lines.push_unique(heat_text(heat, stock)) }
   summary =
     "{error_text(suggestion.error)}, {verdict(circuit, request)} the target: {low} to {high}"
-  "{rank}. {summary}\n{indented(lines)}"
+  "{summary}\n{indented(lines)}"
 }
 
 fn indented(lines: [Text]) -> Text { lines.map(line => "   {line}\n").join("") }
@@ -152,11 +154,48 @@ pub fn write(findings: Findings, stock: Stock, request: Request) -> Text {
   }
 
   for index, suggestion in findings.best {
-    sections.push(entry(index + 1, suggestion, stock, request))
+    sections.push("{index + 1}. {entry(suggestion, stock, request)}")
   }
 
   by_size = findings.best_of_each_size
   sections.push(table_of_sizes(by_size, stock, request))
   if by_size.size > 1 { sections.push(comparisons(findings, stock, request)) }
+  sections.join("\n")
+}
+
+fn outcome_text(outcome: Outcome, stock: Stock, request: Request) -> Text {
+  match outcome {
+    :drawn(found) => entry(found, stock, request)
+    :short(found) => {
+      formula = diagram.formula(found.circuit, stock)
+      "Short of parts. With more, this would give {error_text(found.error)}: {formula}\n"
+    }
+    :unmet => "Nothing meets the target, even with more of these parts.\n"
+  }
+}
+
+// Unlike `with_noun`, this puts no commas in the number.
+fn counted(count: Int, one: Str, many: Str) -> Text {
+  "{count} {if count == 1 { one } else { many }}"
+}
+
+expect counted(1000, "copy", "copies") == "1000 copies"
+
+// Takes the whole stock, and not what's left of it, so that each part keeps its name.
+pub fn write_board(plan: Plan, board: [Entry], stock: Stock, copies: Copies) -> Text {
+  targets = counted(board.size, "target", "targets")
+  var sections: List<Text> = ["Board: {targets}, {counted(copies, "copy", "copies")}\n"]
+  for at, target in board {
+    outcome = outcome_text(plan.outcomes[at], stock, target.request)
+    sections.push("{heading(target.request, target.name)}{outcome}")
+  }
+
+  picks = plan.picks.map(
+    row => "{row.count} of {stock.name(row.part)}, leaving {row.left}: {row.users.join(", ")}"
+  )
+  purchases =
+    plan.purchases.map(row => "{row.count} of {stock.name(row.part)}: {row.users.join(", ")}")
+  if not picks.is_empty() { sections.push("Pick list:\n{indented(picks)}") }
+  if not purchases.is_empty() { sections.push("To buy:\n{indented(purchases)}") }
   sections.join("\n")
 }

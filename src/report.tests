@@ -1,6 +1,6 @@
 // These tests read every line of the report, and hold it against the request and the model.
 import ./bounds { Bounds }
-import ./helpers { Count, Drive, Kind, Wish, request_for, request_of, stock_list }
+import ./helpers { Count, Drive, Kind, Need, Wish, board_of, request_for, request_of, stock_list }
 import ./model { Figures }
 import ./reader { Bench, read_number }
 import ./request { PartCount }
@@ -313,4 +313,47 @@ test "the part to buy is the best for any smaller network that the stock and the
   set_time_limit(120s)
   lines = bins.map(((ohms, make, count)) => "{ohms} {make.line} {count}")
   expect_faithful(stock.parse(lines.join("\n")), request_of(wish, drive), 1)
+}
+
+test "a board's report shows each target's outcome, and every row of its lists" (
+  bins: [(Kind, Count); 4],
+  needs: [Need; 3],
+  is_doubled: Bool,
+) {
+  set_time_limit(120s)
+  (drawer, board) = (stock.parse(stock_list(bins)), board_of(needs))
+  (bench, copies) = (Bench { stock: drawer }, 1 + Int(is_doubled))
+  made = plan.make(board, drawer, copies)
+  sections = write_board(made, board, drawer, copies).split_text("\n\n").list()
+  expect sections[0] == "Board: 3 targets, {if is_doubled { "2 copies" } else { "1 copy" }}"
+  for at, target in board {
+    (request, section) = (target.request, "{sections[at + 1].trim_end()}")
+    body =
+      section.strip_prefix(heading(request).replace("Target", "T{at}")) else panic("no heading")
+    match made.outcomes[at] {
+      :drawn(found) =>
+        expect_entry("1. {body}", 1, model.figures_of(found.circuit, request), bench, request)
+      :short(found) => {
+        said = read(body, "Short of parts. With more, this would give ±_: _")
+        expect shows_error(said[0], model.figures_of(found.circuit, request).error)
+        expect bench.read_formula(said[1]) == model.wiring_of(found.circuit)
+      }
+      :unmet => expect body == "Nothing meets the target, even with more of these parts."
+    }
+  }
+
+  var lines = sections[4..].flat_map(section => section.lines())
+  if not made.picks.is_empty() { expect lines.remove(0) == "Pick list:" }
+  for row in made.picks {
+    said = read(lines.remove(0), "   {row.count} of _, leaving {row.left}: {row.users.join(", ")}")
+    expect bench.part_named(said[0]) == row.part
+  }
+
+  if not made.purchases.is_empty() { expect lines.remove(0) == "To buy:" }
+  for row in made.purchases {
+    said = read(lines.remove(0), "   {row.count} of _: {row.users.join(", ")}")
+    expect bench.part_named(said[0]) == row.part
+  }
+
+  expect lines.is_empty()
 }
