@@ -1,41 +1,85 @@
-// respick STOCK --ohms OHMS, or respick STOCK --ratio RATIO
+// respick STOCK --ohms OHMS, respick STOCK --ratio RATIO, or respick STOCK --board BOARD
 //
-// Exits with 0 if a network meets the target, 1 if none does, 2 for a mistake in the command line
-// or the stock list, and 3 if the output was lost.
+// Exits with 0 if a network meets the target, or if each of a board's targets gets its parts, and
+// otherwise with 1. It's 2 for a mistake in the command line, the stock list or the board, and 3 if
+// the output was lost.
 import cli
 import io
 import system
-import ./bounds { Temperatures }
-import ./options { Options }
+import ./board { Entry }
+import ./bounds
+import ./options { Mistake, Options, Terms }
+import ./plan
 import ./report
 import ./search
 import ./stock { Stock }
 
 // It holds the message for the user.
-type BadStock { message: Text }
+type BadInput { message: Text }
 
-fn read_stock(file: cli.FileOrDash, temperatures: Temperatures) -> Stock {
-  bytes = io.reader_or_stdin(file.path()).read_all() catch e { fail BadStock { message: "{e}" } }
-  text = bytes.utf8() else fail BadStock { message: "the stock list isn't UTF-8 text" }
-  stock = stock.parse(text) catch e {
-    fail BadStock { message: "line {e.line_number} of the stock list: {e.problem.message}" }
+data Answer { report: Text, is_met: Bool }
+
+fn read_text(path: Path?, name: Str) -> Text {
+  bytes = io.reader_or_stdin(path).read_all() catch e { fail BadInput { message: "{e}" } }
+  bytes.into_text() else fail BadInput { message: "{name} isn't UTF-8 text" }
+}
+
+fn read_stock(path: Path?) -> Stock {
+  text = read_text(path, "the stock list")
+  stock.parse(text) catch e {
+    fail BadInput { message: "line {e.line_number} of the stock list: {e.problem.message}" }
+  }
+}
+
+fn read_board(path: Path?, defaults: Terms, stock: Stock) -> List<Entry> {
+  text = read_text(path, "the board")
+  entries = board.parse(text, defaults, stock) catch e {
+    fail BadInput { message: "line {e.line_number} of the board: {e.reason}" }
   }
 
-  if bounds.drift_problem(stock, temperatures) is some(message) { fail BadStock { message } }
-  stock
+  if entries.is_empty() { fail BadInput { message: "the board has no targets" } }
+  entries
+}
+
+fn answer_target(options: Options) -> Answer {
+  request = options.request()
+  stock = read_stock(options.stock.path())
+  if bounds.drift_problem(stock, request.temperatures) is some(message) {
+    fail BadInput { message }
+  }
+
+  findings = search.find(stock, request, options.top else 5)
+  Answer {
+    report: report.write(findings, stock, request),
+    is_met: report.meets_target(findings, request),
+  }
+}
+
+fn answer_board(options: Options) -> Answer {
+  defaults = options.board_defaults()
+  stock = read_stock(options.stock.path())
+  entries = read_board(options.board?.path(), defaults, stock)
+  copies = options.copies else 1
+  made = plan.make(entries, stock, copies)
+  Answer { report: report.write_board(made, entries, stock, copies), is_met: made.is_complete() }
 }
 
 fn main() -> u8 {
   options = cli.read<Options>("respick") catch e { return cli.report(e) }
-  request = options.request() catch e { return cli.report(cli.invalid("respick", e.message)) }
-  stock = read_stock(options.stock, request.temperatures) catch e {
-    return io.report(2, "respick: {system.unquoted_line(e.message)}")
+  answer = (if options.board is none {
+    answer_target(options)
+  } else {
+    answer_board(options)
+  }) catch e {
+    return match e {
+      Mistake(mistake) => cli.report(cli.invalid("respick", mistake.message))
+      BadInput(bad) => io.report(2, "respick: {system.unquoted_line(bad.message)}")
+    }
   }
 
-  findings = search.find(stock, request, options.top)
-  io.with_stdout(print => print(report.write(findings, stock, request))) catch e {
+  io.with_stdout(print => print(answer.report)) catch e {
     return io.report(3, "respick: the output is incomplete: {e}")
   }
 
-  if report.meets_target(findings, request) { 0 } else { 1 }
+  if answer.is_met { 0 } else { 1 }
 }

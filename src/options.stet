@@ -2,6 +2,7 @@
 import cli
 import ./bounds { Bounds, Celsius, Temperatures }
 import ./fraction { Fraction, Positive }
+import ./plan { Copies }
 import ./power { Load }
 import ./request { PartCount, Request, Target }
 import ./shortlist { Length }
@@ -18,7 +19,9 @@ pub data Options {
   temp: Text = "0..70",  // the parts' temperature in °C, or its range
   load: Text?,  // the voltage across it all or the current through it, such as 12V or 20mA
   parts: PartCount = 4,  // the most parts to use
-  top: Length = 5,  // how many networks to draw
+  top: Length?,  // how many networks to draw, 5 by default
+  board: cli.FileOrDash?,  // or a list of targets, with lines such as "PULLUP --ohms 10k"
+  copies: Copies?,  // how many of the board to build, 1 by default
 }
 
 pub Options is cli.Cli {
@@ -28,7 +31,8 @@ pub Options is cli.Cli {
   total as "--total LOW..HIGH",
   within as "--within PERCENT",
   temp as "--temp LOW..HIGH",
-  load as "--load LOAD"
+  load as "--load LOAD",
+  board as "--board BOARD"
 }
 
 // One target's options, as they're written on the command line or on a line of a board.
@@ -52,6 +56,9 @@ pub table Mistake | message: LogLine {
   temp            | "--temp has to be whole degrees from -273 to 1000, such as 25 or -40..85"
   load            | "--load has to be a voltage or a current above zero, such as 12V or 20mA"
   parts           | "a divider needs --parts to be at least 2"
+  stray_copies    | "--copies only goes with --board"
+  beside_board    | "--ohms, --ratio, --total, --load and --top don't go with --board"
+  shared_input    | "the stock list and --board can't both be -"
 }
 
 fn parse_resistance(text: Str) -> Positive? { Positive.of(try units.parse_ohms(text)) }
@@ -110,6 +117,7 @@ pub fn Terms.request(self) -> Request {
 pub fn Options.request(self) -> Request {
   claim if succeeds { result.max_parts == @parts }
 
+  if @copies is not none { fail Mistake.stray_copies }
   Terms {
     ohms: @ohms,
     ratio: @ratio,
@@ -119,4 +127,16 @@ pub fn Options.request(self) -> Request {
     temp: @temp,
     parts: @parts,
   }.request()
+}
+
+// Returns the terms that a board's lines start from. A mistake in one isn't any line's fault.
+pub fn Options.board_defaults(self) -> Terms {
+  if (@ohms else @ratio else @total else @load) is not none or @top is not none {
+    fail Mistake.beside_board
+  }
+
+  if @stock.text() == "-" and @board?.text() == "-" { fail Mistake.shared_input }
+  if units.parse_percent(@within) is none { fail Mistake.within }
+  if parse_temperatures(@temp) is none { fail Mistake.temp }
+  Terms { within: @within, temp: @temp, parts: @parts }
 }

@@ -28,5 +28,16 @@ expect_text out 'Nothing meets the target'
 expect_exit 2 "$PROGRAM" missing --ohms 1k
 expect_text err 'no such file or folder'
 
+printf 'A --ohms 1k\n' > board
+expect_exit 0 "$PROGRAM" drawer --board board
+expect_text out '1 of 1k 1%, leaving 1: A'
+
+expect_exit 1 "$PROGRAM" drawer --board - --copies 3 < board
+expect_text out '1 of 1k 1%: A'
+
+if [ -w /dev/full ]; then
+  expect_exit 3 sh -c '"$PROGRAM" drawer --board board > /dev/full'
+fi
+
 expect_exit 0 "$PROGRAM" --help
 expect_text out usage
