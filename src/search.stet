@@ -145,6 +145,8 @@ pub fn find_smallest(stock: Stock, request: Request) -> Suggestion? {
     found.is_sound(stock, request) and request.guarantees(found.circuit, request.within)
   }
 
+  // Once the precise parts have run out, this saves searching every size for each target.
+  if not cutoff.has_tight_enough_part(stock, request) { return none }
   var catalogs = Catalogs.without_pairs(stock, request.temperatures)
   for size in 1..=request.max_parts {
     if size == 3 {

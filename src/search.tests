@@ -136,3 +136,14 @@ test "the smallest circuit has its parts in the same order as in a list" {
   request = Request { ..request_for(:resistance(Fraction(ohms))), max_parts: size }
   expect find_smallest(drawer, request) == find(drawer, request, 1).best[0]
 }
+
+test "a part that's only just tight enough is still used" {
+  (tolerance, is_found) = each(("1%", true), ("1.00000000000000000001%", false))
+  drawer = stock.parse("1k {tolerance} 0ppm 4\n3k 5% 0ppm 4")
+  target = each(
+    Target.resistance(Fraction(1000)),
+    Target.resistance(Fraction(250)),
+    Target.ratio(Fraction(1, 2), none),
+  )
+  expect (find_smallest(drawer, request_for(target)) is not none) == is_found
+}
