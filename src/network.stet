@@ -10,6 +10,8 @@ pub type Network = part(Part) | joined(Join, Network, Network)
 pub type Circuit = resistor(Network) | divider(top: Network, bottom: Network)
 
 pub spec fn Network.uses_of(self, part: Part) -> Int {
+  claim result >= 0
+
   match self {
     :part(own) => Int(own == part)
     :joined(_, first, second) => first.uses_of(part) + second.uses_of(part)

@@ -1,5 +1,6 @@
 // Shares one stock among a board's targets, for every copy of the board.
 import ./board { Entry }
+import ./request { Request }
 import ./search
 import ./shortlist { Suggestion }
 import ./stock { Part, Stock }
@@ -18,11 +19,48 @@ pub data Purchase { part: Part, count: Int, users: List<Text> }
 // The outcomes are in the board's order, and the rows are in the stock's.
 pub data Plan { outcomes: List<Outcome>, picks: List<Pick>, purchases: List<Purchase> }
 
+// Whether its network, if it has one, meets the target, keeps its limits and has its true error.
+pub spec fn Outcome.suits(self, request: Request) -> Bool {
+  :drawn(found) | :short(found) = self else return true
+  request.guarantees(found.circuit, request.within)
+    and request.keeps_limits(found.circuit)
+    and request.is_worst_error(found.circuit, found.error)
+}
+
+pub spec fn Outcome.drawn_uses(self, part: Part) -> Int {
+  if self is :drawn(found) { found.circuit.whole().uses_of(part) } else { 0 }
+}
+
+pub spec fn Outcome.short_uses(self, part: Part) -> Int {
+  if self is :short(found) { found.circuit.whole().uses_of(part) } else { 0 }
+}
+
+// How many of a part the drawn networks use in one copy of the board.
+pub spec fn drawn_uses(outcomes: [Outcome], part: Part) -> Int {
+  outcomes.sum(outcome => outcome.drawn_uses(part))
+}
+
+pub spec fn short_uses(outcomes: [Outcome], part: Part) -> Int {
+  outcomes.sum(outcome => outcome.short_uses(part))
+}
+
+pub spec fn picked(picks: [Pick], part: Part) -> Int {
+  picks.sum(row => if row.part == part { row.count } else { 0 })
+}
+
+pub spec fn bought(purchases: [Purchase], part: Part) -> Int {
+  purchases.sum(row => if row.part == part { row.count } else { 0 })
+}
+
 fn Outcome.takes(self, part: Part) -> Int {
+  claim result == @drawn_uses(part)
+
   if self is :drawn(found) { found.circuit.count_of(part) } else { 0 }
 }
 
 fn Outcome.wants(self, part: Part) -> Int {
+  claim result == @short_uses(part)
+
   if self is :short(found) { found.circuit.count_of(part) } else { 0 }
 }
 
@@ -35,10 +73,30 @@ fn serving_order(board: [Entry]) -> List<Int> {
 
 // Returns what each target gets, in the board's order.
 fn serve(board: [Entry], stock: Stock, copies: Copies) -> List<Outcome> {
+  claim result.size == board.size
+  claim every at, outcome in result { outcome.suits(board[at].request) }
+  claim every part: Part {
+    0 <= copies * drawn_uses(result, part) <= stock.count_of(part)
+  }
+
+  claim every part: Part {
+    if stock.count_of(part) == 0 { short_uses(result, part) == 0 }
+  }
+
   unlimited = stock.recounted(_ => Int.max_value())
   var left_per_copy = stock.recounted(bin => bin.count / copies)
   var outcomes = List.filled(board.size, Outcome.unmet)
   for at in serving_order(board) {
+    invariant outcomes.size == board.size
+    invariant every i, outcome in outcomes { outcome.suits(board[i].request) }
+    invariant every part: Part {
+      drawn_uses(outcomes, part) + left_per_copy.count_of(part) <= stock.count_of(part) / copies
+    }
+
+    invariant every part: Part {
+      if stock.count_of(part) == 0 { short_uses(outcomes, part) == 0 }
+    }
+
     request = board[at].request
     if search.find_smallest(left_per_copy, request) is some(found) {
       left_per_copy = left_per_copy.recounted(bin => bin.count - found.circuit.count_of(bin.part))
@@ -62,11 +120,59 @@ fn users(board: [Entry], uses: [Int]) -> List<Text> {
 }
 
 pub fn make(board: [Entry], stock: Stock, copies: Copies) -> Plan {
+  claim result.outcomes.size == board.size
+  claim every at, outcome in result.outcomes { outcome.suits(board[at].request) }
+  claim every part: Part {
+    picked(result.picks, part) == copies * drawn_uses(result.outcomes, part)
+  }
+
+  claim every part: Part { picked(result.picks, part) <= stock.count_of(part) }
+  claim every row in result.picks {
+    row.left == stock.count_of(row.part) - copies * drawn_uses(result.outcomes, row.part)
+  }
+
+  // The parts to buy are enough for the whole board, with none to spare.
+  claim every part: Part {
+    stock.count_of(part) + bought(result.purchases, part) == max(
+      stock.count_of(part),
+      copies * (drawn_uses(result.outcomes, part) + short_uses(result.outcomes, part)),
+    )
+  }
+
   outcomes = serve(board, stock, copies)
   var picks = List<Pick>(), purchases = List<Purchase>()
-  for bin in stock.bins {
+  for done, bin in stock.bins {
+    invariant every kind: Part {
+      picked(picks, kind)
+        == if stock.bins[..done].any(each => each.part == kind) {
+          copies * drawn_uses(outcomes, kind)
+        } else {
+          0
+        }
+    }
+
+    invariant every row in picks {
+      row.left == stock.count_of(row.part) - copies * drawn_uses(outcomes, row.part)
+    }
+
+    invariant every kind: Part {
+      bought(purchases, kind)
+        == if stock.bins[..done].any(each => each.part == kind) {
+          max(
+            copies * (drawn_uses(outcomes, kind) + short_uses(outcomes, kind))
+              - stock.count_of(kind),
+            0,
+          )
+        } else {
+          0
+        }
+    }
+
     part = bin.part
     taken = outcomes.map(outcome => outcome.takes(part))
+    prove taken.sum() == drawn_uses(outcomes, part)
+    prove bin.count == stock.count_of(part)
+    prove not stock.bins[..done].any(each => each.part == part)
     count = copies * taken.sum()
     left = bin.count - count
     if count > 0 {
@@ -74,6 +180,7 @@ pub fn make(board: [Entry], stock: Stock, copies: Copies) -> Plan {
     }
 
     wanted = outcomes.map(outcome => outcome.wants(part))
+    prove wanted.sum() == short_uses(outcomes, part)
     missing = copies * wanted.sum() - left
     if missing > 0 {
       purchases.push(Purchase { part, count: missing, users: users(board, wanted) })

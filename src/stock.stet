@@ -21,6 +21,18 @@ pub data Bin { part: Part, count: Int } where count > 0
 
 // No two bins hold the same part, and they're sorted from the lowest value to the highest.
 pub type Stock { pub readonly bins: List<Bin> }
+  claim has_distinct_parts(@bins)
+
+pub spec fn has_distinct_parts(bins: [Bin]) -> Bool {
+  every i, a in bins {
+    every j, b in bins { i == j or a.part != b.part }
+  }
+}
+
+proof fn order_keeps_parts_distinct(before: [Bin], after: [Bin]) {
+  require has_distinct_parts(before), is_permutation(before, after)
+  claim has_distinct_parts(after)
+}
 
 pub table Problem | message: Str {
   columns         | "expected a value, a tolerance, a drift, a rating if it has one, and a count"
@@ -87,17 +99,22 @@ pub fn parse(text: Str) -> Stock {
 
   var bins = List<Bin>()
   for part, count in counts {
+    invariant has_distinct_parts(bins)
+    invariant every bin in bins { not _rest.has(bin.part) }
+
     if count > 0 { bins.push(Bin { part, count }) }
   }
 
+  spec unsorted = bins
   bins.sort_with((a, b) => a.part.comes_before(b.part))
+  proof order_keeps_parts_distinct(unsorted, bins)
   Stock { bins }
 }
 
 pub fn Stock.count_of(self, part: Part) -> Int {
   claim result == 0 or any bin in @bins { bin.part == part and bin.count == result }
   claim every bin in @bins {
-    if bin.part == part { result > 0 }
+    if bin.part == part { result == bin.count }
   }
 
   @bins.first_where(bin => bin.part == part)?.count else 0
@@ -105,8 +122,26 @@ pub fn Stock.count_of(self, part: Part) -> Int {
 
 // Gives each bin a new count, and leaves out any that's then empty.
 pub fn Stock.recounted(self, new_count: pure fn(Bin) -> Int) -> Stock {
+  claim every bin in @bins { result.count_of(bin.part) == max(new_count(bin), 0) }
+  claim every part: Part {
+    if @count_of(part) == 0 { result.count_of(part) == 0 }
+  }
+
   var bins = List<Bin>()
-  for bin in @bins {
+  for done, bin in @bins {
+    invariant has_distinct_parts(bins)
+    invariant every kept in bins {
+      any earlier in @bins[..done] {
+        kept.part == earlier.part and kept.count == new_count(earlier)
+      }
+    }
+
+    invariant every earlier in @bins[..done] {
+      if new_count(earlier) > 0 {
+        any kept in bins { kept.part == earlier.part }
+      }
+    }
+
     count = new_count(bin)
     if count > 0 { bins.push(Bin { part: bin.part, count }) }
   }
