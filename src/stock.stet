@@ -29,11 +29,6 @@ pub spec fn has_distinct_parts(bins: [Bin]) -> Bool {
   }
 }
 
-proof fn order_keeps_parts_distinct(before: [Bin], after: [Bin]) {
-  require has_distinct_parts(before), is_permutation(before, after)
-  claim has_distinct_parts(after)
-}
-
 pub table Problem | message: Str {
   columns         | "expected a value, a tolerance, a drift, a rating if it has one, and a count"
   value           | "the value has to be a resistance above zero, such as 470 or 4k7"
@@ -105,9 +100,7 @@ pub fn parse(text: Str) -> Stock {
     if count > 0 { bins.push(Bin { part, count }) }
   }
 
-  spec unsorted = bins
   bins.sort_with((a, b) => a.part.comes_before(b.part))
-  proof order_keeps_parts_distinct(unsorted, bins)
   Stock { bins }
 }
 

@@ -227,6 +227,7 @@ proof fn loosest_parts_decide(circuit: Circuit, rival: Circuit, own: Rational, r
   claim has_tighter_parts(circuit, rival) == not rivals.is_at_most(own)
 
   if rivals.is_at_most(own) {
+    // None of the rival's parts is looser than the circuit's loosest.
     prove every j in 0..rival.whole().size() { tolerance_at(rival, j).is_at_most(own) }
   } else {
     // The rival's loosest part is looser than each of the circuit's.
