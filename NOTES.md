@@ -1,7 +1,10 @@
 # Notes
 
 ## Open questions about the spec
-None.
+- What should happen when the stock covers a row of the pick list, but not all of its spares? The
+  full share would be more than I have, against rules 3 and 10, and rule 13 forbids making room. For
+  now the row gets the spares that there are, perhaps none, and leaves 0. The rest aren't mentioned,
+  and aren't added to "To buy", which is for the short targets. Should they be?
 
 ## Rules that must always hold
 1. Whichever parts I pull from the drawer, at any temperature in my range, what I build is inside
@@ -16,11 +19,13 @@ None.
 8. When I'm told that another part wins, no smaller network that my stock and limits allow beats it,
    as it is or with one part tightened to any of the grades.
 9. The heading never passes off a rounded figure as mine.
-10. A board's pick list is exactly what its drawn networks need for all copies, and never more of a
-    part than I have.
+10. A board's pick list is exactly what its drawn networks need for all copies, and their spares.
+    Together those are never more of a part than I have.
 11. Each network that's drawn for a board meets its target and keeps its limits, and none with fewer
     parts would have, from what was left.
 12. With the parts to buy, I can build every copy of the drawn and the short networks together.
+13. Asking for spares never changes what any target gets.
+14. With `--spares 0%`, every answer is the same as without `--spares`.
 
 ## Other rules
 - Networks that miss the target are listed too, and marked. Those that pass a count, a rating or
@@ -70,3 +75,9 @@ None.
   the board.
 - In a board's report, a part keeps its name after its twin has run out. A line of the stock list
   with a count of zero is no twin, as without a board.
+- A row of the pick list gets `--spares` of its count, rounded up once for the row, or all that's
+  left of that part if that's less. They come off what the row leaves.
+- The short targets' need for a part is added up over all copies, and gets the same share, rounded
+  up once. "To buy" is that sum, beyond what the pick list leaves after its own spares. So a part
+  may have to be bought only because of spares.
+- `--spares` without `--board` is reported before `--copies` without it.
