@@ -109,6 +109,7 @@ pub table Within | percent: Int {
   anywhere       | 300
 }
 
+pub type Percent = Int where 0 <= it <= 100
 pub type Need = (Wish, Drive, Within, PartCount)
 
 // Names the targets T0, T1 and so on.

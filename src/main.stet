@@ -8,6 +8,7 @@ import io
 import system
 import ./board { Entry }
 import ./bounds
+import ./fraction { Fraction }
 import ./options { Mistake, Options, Terms }
 import ./plan
 import ./report
@@ -60,7 +61,7 @@ fn answer_board(options: Options) -> Answer {
   stock = read_stock(options.stock.path())
   entries = read_board(options.board?.path(), defaults, stock)
   copies = options.copies else 1
-  made = plan.make(entries, stock, copies)
+  made = plan.make(entries, stock, copies, Fraction(0))
   Answer { report: report.write_board(made, entries, stock, copies), is_met: made.is_complete() }
 }
 

@@ -3,6 +3,7 @@ import ./board { Entry }
 import ./request { Request }
 import ./search
 import ./shortlist { Suggestion }
+import ./spares { SpareShare, spares_due, spares_for }
 import ./stock { Part, Stock }
 
 pub type Copies = Int where 1 <= it <= 1_000_000
@@ -13,7 +14,7 @@ pub type Outcome =
   | unmet
 
 // The rows of the two lists. A count is for all copies, and `users` are targets' names.
-pub data Pick { part: Part, count: Int, left: Int, users: List<Text> }
+pub data Pick { part: Part, count: Int, spares: Int, left: Int, users: List<Text> }
 pub data Purchase { part: Part, count: Int, users: List<Text> }
 
 // The outcomes are in the board's order, and the rows are in the stock's.
@@ -46,6 +47,10 @@ pub spec fn short_uses(outcomes: [Outcome], part: Part) -> Int {
 
 pub spec fn picked(picks: [Pick], part: Part) -> Int {
   picks.sum(row => if row.part == part { row.count } else { 0 })
+}
+
+pub spec fn picked_spares(picks: [Pick], part: Part) -> Int {
+  picks.sum(row => if row.part == part { row.spares } else { 0 })
 }
 
 pub spec fn bought(purchases: [Purchase], part: Part) -> Int {
@@ -119,23 +124,42 @@ fn users(board: [Entry], uses: [Int]) -> List<Text> {
   names
 }
 
-pub fn make(board: [Entry], stock: Stock, copies: Copies) -> Plan {
+pub fn make(board: [Entry], stock: Stock, copies: Copies, share: SpareShare) -> Plan {
+  // Spares never change what a target gets, since `serve` isn't told of them.
+  claim result.outcomes == serve(board, stock, copies)
   claim result.outcomes.size == board.size
   claim every at, outcome in result.outcomes { outcome.suits(board[at].request) }
   claim every part: Part {
     picked(result.picks, part) == copies * drawn_uses(result.outcomes, part)
   }
 
-  claim every part: Part { picked(result.picks, part) <= stock.count_of(part) }
-  claim every row in result.picks {
-    row.left == stock.count_of(row.part) - copies * drawn_uses(result.outcomes, row.part)
+  // A part gets its share of spares, or all that there are.
+  claim every part: Part {
+    picked_spares(result.picks, part) == min(
+      spares_due(copies * drawn_uses(result.outcomes, part), share),
+      stock.count_of(part) - copies * drawn_uses(result.outcomes, part),
+    )
   }
 
-  // The parts to buy are enough for the whole board, with none to spare.
+  // Nobody is sent to pull more than the drawer holds.
+  claim every part: Part {
+    picked(result.picks, part) + picked_spares(result.picks, part) <= stock.count_of(part)
+  }
+
+  claim every row in result.picks {
+    row.count == copies * drawn_uses(result.outcomes, row.part)
+      and row.spares >= 0
+      and row.left >= 0
+      and row.count + row.spares + row.left == stock.count_of(row.part)
+  }
+
+  // The parts to buy are enough for the whole board and both lists' spares, and no more.
   claim every part: Part {
     stock.count_of(part) + bought(result.purchases, part) == max(
       stock.count_of(part),
-      copies * (drawn_uses(result.outcomes, part) + short_uses(result.outcomes, part)),
+      copies * (drawn_uses(result.outcomes, part) + short_uses(result.outcomes, part))
+        + picked_spares(result.picks, part)
+        + spares_due(copies * short_uses(result.outcomes, part), share),
     )
   }
 
@@ -151,8 +175,23 @@ pub fn make(board: [Entry], stock: Stock, copies: Copies) -> Plan {
         }
     }
 
+    invariant every kind: Part {
+      picked_spares(picks, kind)
+        == if stock.bins[..done].any(each => each.part == kind) {
+          min(
+            spares_due(copies * drawn_uses(outcomes, kind), share),
+            stock.count_of(kind) - copies * drawn_uses(outcomes, kind),
+          )
+        } else {
+          0
+        }
+    }
+
     invariant every row in picks {
-      row.left == stock.count_of(row.part) - copies * drawn_uses(outcomes, row.part)
+      row.count == copies * drawn_uses(outcomes, row.part)
+        and row.spares >= 0
+        and row.left >= 0
+        and row.count + row.spares + row.left == stock.count_of(row.part)
     }
 
     invariant every kind: Part {
@@ -160,6 +199,8 @@ pub fn make(board: [Entry], stock: Stock, copies: Copies) -> Plan {
         == if stock.bins[..done].any(each => each.part == kind) {
           max(
             copies * (drawn_uses(outcomes, kind) + short_uses(outcomes, kind))
+              + picked_spares(picks, kind)
+              + spares_due(copies * short_uses(outcomes, kind), share)
               - stock.count_of(kind),
             0,
           )
@@ -174,14 +215,18 @@ pub fn make(board: [Entry], stock: Stock, copies: Copies) -> Plan {
     prove bin.count == stock.count_of(part)
     prove not stock.bins[..done].any(each => each.part == part)
     count = copies * taken.sum()
-    left = bin.count - count
+
+    // Spares come only from what no target took, so a row may get less than its share.
+    spares = min(spares_for(count, share), bin.count - count)
+    left = bin.count - count - spares
     if count > 0 {
-      picks.push(Pick { part, count, left, users: users(board, taken) })
+      picks.push(Pick { part, count, spares, left, users: users(board, taken) })
     }
 
     wanted = outcomes.map(outcome => outcome.wants(part))
     prove wanted.sum() == short_uses(outcomes, part)
-    missing = copies * wanted.sum() - left
+    needed = copies * wanted.sum()
+    missing = needed + spares_for(needed, share) - left
     if missing > 0 {
       purchases.push(Purchase { part, count: missing, users: users(board, wanted) })
     }

@@ -1,5 +1,6 @@
 import ./diagram
-import ./helpers { Kind, Need, board_of, read_board }
+import ./fraction { Fraction }
+import ./helpers { Kind, Need, Percent, board_of, read_board }
 import ./model
 import ./request { Request }
 
@@ -103,31 +104,67 @@ test "each target gets what trying every circuit finds, in its turn" (
   expect left.all((_, count) => count >= 0)
 }
 
-fn plan_of(stock_list: Str, board: Str, copies: Copies) -> Plan {
+fn plan_of(stock_list: Str, board: Str, copies: Copies, percent: Percent = 0) -> Plan {
   drawer = stock.parse(stock_list)
-  make(read_board(board, drawer), drawer, copies)
+  make(read_board(board, drawer), drawer, copies, Fraction(percent, 100))
 }
 
 test "short targets share what's left, and a part that has enough left isn't bought" {
   plan = plan_of("1k 0% 0ppm 9\n4k7 0% 0ppm 3", "B --ohms 5k7\nA --ohms 1k\nC --ohms 9k4", 4)
   (small, large) = (helpers.part("1k 0% 0ppm"), helpers.part("4k7 0% 0ppm"))
-  expect plan.picks == [Pick { part: small, count: 4, left: 5, users: ["A"] }]
+  expect plan.picks == [Pick { part: small, count: 4, spares: 0, left: 5, users: ["A"] }]
   expect plan.purchases == [Purchase { part: large, count: 9, users: ["B", "C"] }]
 }
 
 test "the largest count and the most copies don't overflow" {
-  plan = plan_of("1k 0% 0ppm {Int.max_value()}", "A --ohms 4k", 1_000_000)
-  expect plan.picks is [pick] and pick.count == 4_000_000 and plan.is_complete()
+  (percent, spares) = each((0, 0), (100, 4_000_000))
+  plan = plan_of("1k 0% 0ppm {Int.max_value()}", "A --ohms 4k", 1_000_000, percent)
+  expect plan.picks is [pick] and pick.count == 4_000_000 and pick.spares == spares
+  expect plan.is_complete()
+}
+
+test "spares are rounded once for a row, and not for each target or copy" {
+  plan = plan_of(
+    "1k 0% 0ppm 9\n4k7 0% 0ppm 1",
+    "A --ohms 1k\nB --ohms 1k\nC --ohms 4k7\nD --ohms 4k7",
+    3,
+    10,
+  )
+  expect plan.picks is [pick] and (pick.count, pick.spares, pick.left) == (6, 1, 2)
+  expect plan.purchases is [purchase] and purchase.count == 6 + 1 - 1
+}
+
+test "a row gets only the spares that there are, and the rest aren't bought" {
+  (count, spares, left) = each((10, 0, 0), (11, 1, 0), (13, 3, 0), (14, 3, 1))
+  plan = plan_of("1k 0% 0ppm {count}", "A --ohms 1k\nB --ohms 1k", 5, 30)
+  expect plan.picks is [pick] and (pick.count, pick.spares, pick.left) == (10, spares, left)
+  expect plan.purchases.is_empty() and plan.is_complete()
+}
+
+test "a short target buys what the pick list's spares took, and spares of its own" {
+  (count, missing) = each((10, 12), (11, 12), (12, 12), (13, 11), (19, 5))
+  plan = plan_of("1k 0% 0ppm {count}", "A --ohms 1k\nB --ohms 1k", 10, 20)
+  expect plan.purchases is [purchase] and purchase.count == missing and purchase.users == ["B"]
+}
+
+// Counts out spares one at a time, until they make up the share.
+fn spares_by_hand(count: Int, percent: Percent) -> Int {
+  var spares = 0
+  while 100 * spares < count * percent { spares += 1 }
+  spares
 }
 
 test "the lists are what building each copy by hand would take, and would lack" (
   bins: [(Kind, Supply); 4],
   needs: List<Need>,
   copies: FewCopies,
+  some_percent: Percent,
 ) {
   set_time_limit(120s)
+  percent = each(0, some_percent)
   (drawer, board) = (stock_of(bins.map(((kind, count)) => (kind, Int(count)))), board_of(needs))
-  plan = make(board, drawer, copies)
+  plan = make(board, drawer, copies, Fraction(percent, 100))
+  expect plan.outcomes == serve(board, drawer, copies)
   var picked = List<(Part, Text)>(), needed = List<(Part, Text)>()
   for at, outcome in plan.outcomes {
     for _ in 0..copies {
@@ -144,12 +181,19 @@ test "the lists are what building each copy by hand would take, and would lack" 
     part = bin.part
     var takers = picked.filter(each => each.0 == part).map(each => each.1)
     var waiting = needed.filter(each => each.0 == part).map(each => each.1)
-    (count, lack) = (takers.size, takers.size + waiting.size - bin.count)
+    count = takers.size
     expect count <= bin.count
+    var spares = 0, left = bin.count - count
+    while left > 0 and spares < spares_by_hand(count, percent) {
+      spares += 1
+      left -= 1
+    }
+
+    lack = waiting.size + spares_by_hand(waiting.size, percent) - left
     takers.dedup()
     waiting.dedup()
     if count > 0 {
-      picks.push(Pick { part, count, left: bin.count - count, users: takers })
+      picks.push(Pick { part, count, spares, left, users: takers })
     }
 
     if lack > 0 {

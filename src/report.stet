@@ -5,7 +5,7 @@ import ./board { Entry }
 import ./diagram
 import ./fraction { Fraction }
 import ./network { Circuit }
-import ./plan { Copies, Outcome, Plan }
+import ./plan { Copies, Outcome, Pick, Plan }
 import ./power { Heat }
 import ./request { Request, Target }
 import ./search { Findings }
@@ -181,6 +181,11 @@ fn counted(count: Int, one: Str, many: Str) -> Text {
 
 expect counted(1000, "copy", "copies") == "1000 copies"
 
+fn pick_text(row: Pick, stock: Stock) -> Text {
+  spares = if row.spares == 0 { "" } else { " and {counted(row.spares, "spare", "spares")}" }
+  "{row.count} of {stock.name(row.part)}{spares}, leaving {row.left}: {row.users.join(", ")}"
+}
+
 // Takes the whole stock, and not what's left of it, so that each part keeps its name.
 pub fn write_board(plan: Plan, board: [Entry], stock: Stock, copies: Copies) -> Text {
   targets = counted(board.size, "target", "targets")
@@ -190,9 +195,7 @@ pub fn write_board(plan: Plan, board: [Entry], stock: Stock, copies: Copies) -> 
     sections.push("{heading(target.request, target.name)}{outcome}")
   }
 
-  picks = plan.picks.map(
-    row => "{row.count} of {stock.name(row.part)}, leaving {row.left}: {row.users.join(", ")}"
-  )
+  picks = plan.picks.map(row => pick_text(row, stock))
   purchases =
     plan.purchases.map(row => "{row.count} of {stock.name(row.part)}: {row.users.join(", ")}")
   if not picks.is_empty() { sections.push("Pick list:\n{indented(picks)}") }

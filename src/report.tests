@@ -1,6 +1,8 @@
 // These tests read every line of the report, and hold it against the request and the model.
 import ./bounds { Bounds }
-import ./helpers { Count, Drive, Kind, Need, Wish, board_of, request_for, request_of, stock_list }
+import ./helpers {
+  Count, Drive, Kind, Need, Percent, Wish, board_of, request_for, request_of, stock_list,
+}
 import ./model { Figures }
 import ./reader { Bench, read_number }
 import ./request { PartCount }
@@ -319,11 +321,12 @@ test "a board's report shows each target's outcome, and every row of its lists" 
   bins: [(Kind, Count); 4],
   needs: [Need; 3],
   is_doubled: Bool,
+  percent: Percent,
 ) {
   set_time_limit(120s)
   (drawer, board) = (stock.parse(stock_list(bins)), board_of(needs))
   (bench, copies) = (Bench { stock: drawer }, 1 + Int(is_doubled))
-  made = plan.make(board, drawer, copies)
+  made = plan.make(board, drawer, copies, Fraction(percent, 100))
   sections = write_board(made, board, drawer, copies).split_text("\n\n").list()
   expect sections[0] == "Board: 3 targets, {if is_doubled { "2 copies" } else { "1 copy" }}"
   for at, target in board {
@@ -345,7 +348,14 @@ test "a board's report shows each target's outcome, and every row of its lists" 
   var lines = sections[4..].flat_map(section => section.lines())
   if not made.picks.is_empty() { expect lines.remove(0) == "Pick list:" }
   for row in made.picks {
-    said = read(lines.remove(0), "   {row.count} of _, leaving {row.left}: {row.users.join(", ")}")
+    spares: Text = match row.spares {
+      0 => ""
+      1 => " and 1 spare"
+      else => " and {row.spares} spares"
+    }
+
+    pattern = "   {row.count} of _{spares}, leaving {row.left}: {row.users.join(", ")}"
+    said = read(lines.remove(0), pattern)
     expect bench.part_named(said[0]) == row.part
   }
 
