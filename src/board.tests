@@ -46,6 +46,7 @@ test "the first bad line is refused, with its number and the reason" {
     ("B --ohms", "--ohms needs a value after it: OHMS"),
     ("B --ohms 1k --top 1", "unknown option --top"),
     ("B --ohms 1k --copies 2", "unknown option --copies"),
+    ("B --ohms 1k --spares 10%", "unknown option --spares"),
     ("B --ohms 1k 2k", "only a target's options and their values may follow its name"),
     ("B --ohms 1k --help", "only a target's options and their values may follow its name"),
     ("B --ohms 1k --temp 125", "1k 1% would drift by 100% or more at these temperatures"),

@@ -8,7 +8,6 @@ import io
 import system
 import ./board { Entry }
 import ./bounds
-import ./fraction { Fraction }
 import ./options { Mistake, Options, Terms }
 import ./plan
 import ./report
@@ -58,10 +57,11 @@ fn answer_target(options: Options) -> Answer {
 
 fn answer_board(options: Options) -> Answer {
   defaults = options.board_defaults()
+  share = options.spare_share()
   stock = read_stock(options.stock.path())
   entries = read_board(options.board?.path(), defaults, stock)
   copies = options.copies else 1
-  made = plan.make(entries, stock, copies, Fraction(0))
+  made = plan.make(entries, stock, copies, share)
   Answer { report: report.write_board(made, entries, stock, copies), is_met: made.is_complete() }
 }
 

@@ -6,6 +6,7 @@ import ./plan { Copies }
 import ./power { Load }
 import ./request { PartCount, Request, Target }
 import ./shortlist { Length }
+import ./spares { SpareShare }
 import ./units
 
 // Finds the series and parallel networks of your stocked resistors that come closest to a
@@ -22,6 +23,7 @@ pub data Options {
   top: Length?,  // how many networks to draw, 5 by default
   board: cli.FileOrDash?,  // or a list of targets, with lines such as "PULLUP --ohms 10k"
   copies: Copies?,  // how many of the board to build, 1 by default
+  spares: Text?,  // the share to add to a board's lists as spares, 0% by default
 }
 
 pub Options is cli.Cli {
@@ -32,7 +34,8 @@ pub Options is cli.Cli {
   within as "--within PERCENT",
   temp as "--temp LOW..HIGH",
   load as "--load LOAD",
-  board as "--board BOARD"
+  board as "--board BOARD",
+  spares as "--spares PERCENT"
 }
 
 // One target's options, as they're written on the command line or on a line of a board.
@@ -56,6 +59,8 @@ pub table Mistake | message: LogLine {
   temp            | "--temp has to be whole degrees from -273 to 1000, such as 25 or -40..85"
   load            | "--load has to be a voltage or a current above zero, such as 12V or 20mA"
   parts           | "a divider needs --parts to be at least 2"
+  spares          | "--spares has to be a percentage from 0% to 100%, such as 10%"
+  stray_spares    | "--spares only goes with --board"
   stray_copies    | "--copies only goes with --board"
   beside_board    | "--ohms, --ratio, --total, --load and --top don't go with --board"
   shared_input    | "the stock list and --board can't both be -"
@@ -117,6 +122,7 @@ pub fn Terms.request(self) -> Request {
 pub fn Options.request(self) -> Request {
   claim if succeeds { result.max_parts == @parts }
 
+  if @spares is not none { fail Mistake.stray_spares }
   if @copies is not none { fail Mistake.stray_copies }
   Terms {
     ohms: @ohms,
@@ -139,4 +145,10 @@ pub fn Options.board_defaults(self) -> Terms {
   if units.parse_percent(@within) is none { fail Mistake.within }
   if parse_temperatures(@temp) is none { fail Mistake.temp }
   Terms { within: @within, temp: @temp, parts: @parts }
+}
+
+pub fn Options.spare_share(self) -> SpareShare {
+  text = @spares else return Fraction(0)
+  share = units.parse_percent(text) else fail Mistake.spares
+  SpareShare.of(share) else fail Mistake.spares
 }

@@ -40,4 +40,5 @@ check 100 0 '"--ohms 1k --load 22V"' --within 40%
 
 # These run out of every part, and of the one that's precise enough.
 check 0 100 '"--ohms", 100 + 997 * i' --within 1.6% --copies 1000000
+check 0 100 '"--ohms", 100 + 997 * i' --within 1.6% --copies 1000000 --spares 100%
 check 1 99 '"--ohms 10k"' --within 0.5%

@@ -32,6 +32,9 @@ printf 'A --ohms 1k\n' > board
 expect_exit 0 "$PROGRAM" drawer --board board
 expect_text out '1 of 1k 1%, leaving 1: A'
 
+expect_exit 0 "$PROGRAM" drawer --board board --spares 10%
+expect_text out '1 of 1k 1% and 1 spare, leaving 0: A'
+
 expect_exit 1 "$PROGRAM" drawer --board - --copies 3 < board
 expect_text out '1 of 1k 1%: A'
 
