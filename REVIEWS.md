@@ -63,3 +63,80 @@ Each of these is documented or looks deliberate, but could hurt a user.
 6. **A board with many short targets is slow.** Take the 672 values of test/large.sh, and two each of
    1, 10, 100 and 1k at `5% 300ppm 10W`. Then 100 lines of `--ohms 100 --within 10% --load 20V`, of
    which 98 are short, took 40 s. README.md gives this cost for each target.
+
+## 2027-01-08, a second review, at f12737e
+I found no wrong answer, and one more bug in speed and memory. The code hasn't changed since the
+review above, so its bug and its six points still stand.
+
+### What I tried
+- Larger stocks than that review checked, against a separate model that tries every network in
+  floats. I ran 651 requests on up to 90 kinds of part, with loads, totals and lists of up to 100,
+  and compared the ranked errors, the best of each size and the part to buy. I also ran 313 boards of
+  12 targets on up to 40 kinds, and compared each target's outcome, size and error. All agreed.
+- About 6,200 timed requests and one-line boards, on mixed stocks of 100 to 750 kinds. None panicked
+  or took over 7 s. Then shunts beside gigohms, ideal parts, parts measured one by one, evenly spaced
+  values, a stock list of 500,000 lines for one part, and a board of 20,000 targets.
+- Files reached through links, a FIFO and `<(…)`, odd file names, options before the file, a pipe
+  that stalls for 35 s, closed input and output, the same content twice, and a file cut short.
+- Odd spellings of `--copies` and `--spares`, and buying what "To buy" says and then planning again.
+
+### Bug: `--parts 1` takes minutes and gigabytes on a catalog
+The stock is seven decades of E192 in eight tolerances. That's 10,752 lines, which is far more than a
+drawer holds, but a company's or a supplier's list could. No limit on its size is stated.
+
+```sh
+awk 'BEGIN { n = split("5 2 1 0.5 0.25 0.1 0.05 0.01", t)
+  for (d = 0; d < 7; d++) for (i = 0; i < 192; i++) for (j = 1; j <= n; j++)
+    printf "%.2f %s%% 25ppm 1/4W x20\n", int(100 * 10 ^ (i / 192) + 0.5) * 10 ^ d / 100, t[j] }' > stock
+respick stock --ohms 3141 --parts 1
+```
+
+**The right answer** comes at once, since it's only the best few single parts. A board with the one
+line `A --ohms 3141 --parts 1` finds the same best part, 3.16k 0.01%, in 0.1 s.
+
+**The program** found that part too, but took 212 s and 11 GB.
+
+| Tolerances kept | Lines | `--parts 1` | The same target on a board |
+|-|-|-|-|
+| 1 and 0.1% | 2,688 | 7.7 s, 722 MB | 0.03 s, 13 MB |
+| Those, 0.5 and 0.25% | 5,376 | 41 s, 2.9 GB | 0.06 s, 13 MB |
+| All eight | 10,752 | 212 s, 11 GB | 0.11 s, 19 MB |
+
+### Another input for whoever fixes the first review's bug
+A stock can be slow with only one rating for each value. On these 500 evenly spaced values,
+`--ohms 100k` took 66 s, and `--ohms 3141` took 0.5 s. Few drawers look like this, so I don't count
+it as a bug of its own.
+
+```sh
+awk 'BEGIN { for (i = 1; i <= 500; i++) print i * 100, "1% 100ppm 1/4W x10" }' > stock
+```
+
+That time and the table's are from `stet build`, with nothing else running.
+
+### For the owner to decide
+Each of these follows the documented rules, but could hurt a user.
+
+1. **After you buy all of "To buy", the board can still be short.** Take `10k 1% 100ppm x5` and
+   `2k 1% 100ppm x1`, and the lines `A --ohms 4k`, `B --ohms 1k` and `C --ohms 30k`. It says to buy
+   one 2k and two 10k. Add those to the stock and run it again: A now takes both 2k parts, B is short,
+   and it says to buy two more. The first report can still be built, but only if you kept it. This
+   happened to 6 of 1,776 small random boards that had parts to buy.
+2. **A part that has run out is never on "To buy".** With `10k 1% 100ppm x25` and
+   `10k 0.1% 25ppm x0`, the line `A --ohms 10k --within 0.5%` gets "Nothing meets the target, even
+   with more of these parts." One more of the listed 0.1% part would meet it.
+3. **"No smaller network beats it with one part tightened" can be untrue as it's worded.** Take
+   `10k 0.1% 25ppm x1`, `10k 5% 100ppm x1` and `4k7 1% 100ppm x4`, with
+   `--ratio 0.5 --total 18k..20.2k`. It says that of four parts, at ±1.44994%. But with the 5% part
+   in 1%, two parts give ±0.834199% and keep the total. NOTES.md leaves out a network that breaks a
+   limit as it's stocked, but the report doesn't say so.
+4. **"A tighter part from your stock wins" may credit the wrong thing.** With `1k 1% 100ppm x1` and
+   `1k 5% 100ppm x1`, `--ohms 1k` says so of the 1% part against the two in parallel. Those lose
+   because they make 500Ω, and the 5% part alone would beat them too.
+5. **A range with three dots is read as another range.** `--total 10k...1M` is taken as 10k to .1M,
+   which is 100k. Only the heading shows it.
+6. **A line that's cut short inside its rating is read as an unrated part.** If
+   `1k 1% 100ppm 125mW x1` ends at `125`, that's 125 parts with no power limit, and
+   `--ohms 1k --load 100V` meets the target at 10W. The report does say "has no stated rating".
+7. **A part's voltage limit isn't modeled, and nothing says so.** With `10M 1% 100ppm 1/4W x4`,
+   `--ohms 10M --load 1500V` puts one part first, at "228.301mW of its 250mW". A usual 1/4W part is
+   rated for about 250V. The spec only asks for power ratings.
