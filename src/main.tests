@@ -439,6 +439,34 @@ test "a mistake in the command line" with scenarios {
   })
 }
 
+test "a second load doesn't replace the first" with scenarios {
+  with_tool(() => {
+    expect run_command("- --ohms 1k --load 100V --load 1mA", input: "1k 1% 100ppm 1/4W x10")
+      == refusal("--load was given twice (see --help)")
+  })
+}
+
+test "an option can't be repeated in another spelling, with the same value" with scenarios {
+  with_tool(() => {
+    expect run_command("drawer --board - --copies=2 --copies 2", input: "A --ohms 1k")
+      == refusal("--copies was given twice (see --help)")
+  })
+}
+
+// The options are taken from --help, so that a new one is tried too.
+test "no option that takes a value may come twice" with scenarios {
+  (first, second) = (each(" 2", "=2"), each(" 2", "=2", " 3"))
+  with_tool(() => {
+    help = run_command("--help").stdout
+    options = help.lines().filter_map(line => line.words().first()?.strip_prefix("--"))
+    expect options.has("ohms") and options.has("spares")
+    for option in options {
+      expect run_command("--{option}{first} drawer --{option}{second}")
+        == refusal("--{option} was given twice (see --help)")
+    }
+  })
+}
+
 test "a stock list that can't be used" with scenarios {
   with_tool(() => {
     expect run_command("missing --ohms 1k") == refusal("\"missing\": no such file or folder")
