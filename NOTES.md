@@ -26,6 +26,7 @@
 12. With the parts to buy, I can build every copy of the drawn and the short networks together.
 13. Asking for spares never changes what any target gets.
 14. With `--spares 0%`, every answer is the same as without `--spares`.
+15. No value that I give on the command line is dropped in favor of another given there.
 
 ## Other rules
 - Networks that miss the target are listed too, and marked. Those that pass a count, a rating or
@@ -66,7 +67,7 @@
 - A target with no such network takes nothing. It's short if an unlimited supply of the parts whose
   counts began above zero would give it one, which is chosen in the same way.
 - A board's names differ by case, so R1 and r1 are two targets. Its options are spelled as on the
-  command line, so `--ohms=1k` will do, but a line may give each only once.
+  command line, so `--ohms=1k` will do.
 - A board's comments, blank lines and line ends are as in the stock list. One that isn't UTF-8 is
   unreadable.
 - A default on the command line has to be well formed even if every line overrides it. Drift is only

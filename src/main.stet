@@ -66,7 +66,7 @@ fn answer_board(options: Options) -> Answer {
 }
 
 fn main() -> u8 {
-  options = cli.read<Options>("respick") catch e { return cli.report(e) }
+  options = cli.read<Options>("respick", reject_repeats: true) catch e { return cli.report(e) }
   answer = (if options.board is none {
     answer_target(options)
   } else {
