@@ -50,9 +50,9 @@ test "a network needs its parts for every copy, and a short target takes none" {
   expect outline("1k 1% 0ppm {count}", "A --ohms 2k\nB --ohms 1k", 3) == [first, second]
 }
 
-test "only a part whose count began above zero may be bought" {
+test "any listed part may be bought, with no preference for those in stock" {
   expect outline("1k 1% 0ppm 1\n4k 1% 0ppm 0", "A --ohms 4k\nB --ohms 4k --parts 3")
-    == ["short of 1k 1% + 1k 1% + 1k 1% + 1k 1%", "unmet"]
+    == ["short of 4k 1%", "short of 4k 1%"]
   expect outline("", "A --ohms 1k") == ["unmet"]
 }
 
