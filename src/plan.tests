@@ -79,7 +79,7 @@ test "each target gets what trying every circuit finds, in its turn" (
   set_time_limit(120s)
   var left = Map.of(bins, ((kind, count)) => (kind, Int(count)))
   (drawer, board) = (stock_of(left.map((kind, count) => (kind, count))), board_of(needs))
-  plenty = stock_of(left.map((kind, count) => (kind, 4 * count)))
+  plenty = stock_of(left.keys().map(kind => (kind, 4)))
   outcomes = serve(board, drawer, copies)
   for at in [0, 1, 2, 3].sorted_by(at => (needs[at].2.percent, at)) {
     request = board[at].request
@@ -102,6 +102,18 @@ test "each target gets what trying every circuit finds, in its turn" (
   }
 
   expect left.all((_, count) => count >= 0)
+}
+
+test "the counts never decide whether anything meets a target" (
+  bins: [(Kind, Supply); 3],
+  needs: [Need; 4],
+  copies: FewCopies,
+) {
+  set_time_limit(120s)
+  (board, full) = (board_of(needs), stock_of(bins.map(((kind, _)) => (kind, 1000))))
+  drawer = stock_of(bins.map(((kind, count)) => (kind, each(0, Int(count)))))
+  expect serve(board, drawer, copies).map(outcome => outcome is :unmet)
+    == serve(board, full, copies).map(outcome => outcome is not :drawn(_))
 }
 
 fn plan_of(stock_list: Str, board: Str, copies: Copies, percent: Percent = 0) -> Plan {
