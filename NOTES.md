@@ -27,6 +27,7 @@
 13. Asking for spares never changes what any target gets.
 14. With `--spares 0%`, every answer is the same as without `--spares`.
 15. No value that I give on the command line is dropped in favor of another given there.
+16. A board says that nothing meets a target only if no amount of the listed parts would.
 
 ## Other rules
 - Networks that miss the target are listed too, and marked. Those that pass a count, a rating or
@@ -64,18 +65,18 @@
 - A board's targets are served from the tightest `--within` to the loosest, with ties in the board's
   order. Each takes the network with the fewest parts that meets it from what's left, for every
   copy, then the least error, and then the ties above. No choice is revisited.
-- A target with no such network takes nothing. It's short if an unlimited supply of the parts whose
-  counts began above zero would give it one, which is chosen in the same way.
+- A target with no such network takes nothing. It's short if an unlimited supply of every listed
+  part would give it one. That's chosen in the same way, with no preference for parts that are left.
 - A board's names differ by case, so R1 and r1 are two targets. Its options are spelled as on the
   command line, so `--ohms=1k` will do.
 - A board's comments, blank lines and line ends are as in the stock list. One that isn't UTF-8 is
   unreadable.
 - A default on the command line has to be well formed even if every line overrides it. Drift is only
-  checked at the temperatures that a line ends up with, and against every part that began in stock.
+  checked at the temperatures that a line ends up with, and against every listed part.
 - A mistake in the command line is reported before one in the stock list, and that before one in
   the board.
-- In a board's report, a part keeps its name after its twin has run out. A line of the stock list
-  with a count of zero is no twin, as without a board.
+- In a board's report, a part keeps its name after its twin has run out, even if that twin is listed
+  with a count of zero.
 - A row of the pick list gets `--spares` of its count, rounded up once for the row, or all that's
   left of that part if that's less. They come off what the row leaves.
 - The short targets' need for a part is added up over all copies, and gets the same share, rounded

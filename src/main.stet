@@ -43,7 +43,7 @@ fn read_board(path: Path?, defaults: Terms, stock: Stock) -> List<Entry> {
 
 fn answer_target(options: Options) -> Answer {
   request = options.request()
-  stock = read_stock(options.stock.path())
+  stock = read_stock(options.stock.path()).without_empty_bins()
   if bounds.drift_problem(stock, request.temperatures) is some(message) {
     fail BadInput { message }
   }

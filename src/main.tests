@@ -394,7 +394,8 @@ test "every option reaches the report, and the order of the stock's lines never 
   length: Length,
 ) with scenarios {
   set_time_limit(120s)
-  (stock, request) = (stock.parse(stock_list(bins)), request_of(wish, drive, max_size))
+  stock = stock.parse(stock_list(bins)).without_empty_bins()
+  request = request_of(wish, drive, max_size)
   with_tool(() => {
     arguments = "- {arguments_for(wish, drive)} --within 1% --parts {max_size} --top {length}"
     result = run_command(arguments, input: stock_list(bins.reversed()))

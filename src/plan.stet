@@ -10,7 +10,8 @@ pub type Copies = Int where 1 <= it <= 1_000_000
 
 pub type Outcome =
   | drawn(Suggestion)  // Its parts come out of the stock.
-  | short(Suggestion)  // It takes nothing, but this would do if there were more of the same parts.
+  // It takes nothing, but this would do if there were more of the listed parts.
+  | short(Suggestion)
   | unmet
 
 // The rows of the two lists. A count is for all copies, and `users` are targets' names.
@@ -85,7 +86,7 @@ fn serve(board: [Entry], stock: Stock, copies: Copies) -> List<Outcome> {
   }
 
   claim every part: Part {
-    if stock.count_of(part) == 0 { short_uses(result, part) == 0 }
+    if not stock.lists(part) { short_uses(result, part) == 0 }
   }
 
   unlimited = stock.recounted(_ => Int.max_value())
@@ -99,7 +100,7 @@ fn serve(board: [Entry], stock: Stock, copies: Copies) -> List<Outcome> {
     }
 
     invariant every part: Part {
-      if stock.count_of(part) == 0 { short_uses(outcomes, part) == 0 }
+      if not stock.lists(part) { short_uses(outcomes, part) == 0 }
     }
 
     request = board[at].request

@@ -17,7 +17,8 @@ pub data Part {
   rating: Positive?,  // In watts.
 } where Fraction(0).is_at_most(drift)
 
-pub data Bin { part: Part, count: Int } where count > 0
+// A bin may be empty, if its part is listed but has run out.
+pub data Bin { part: Part, count: Int } where count >= 0
 
 // No two bins hold the same part, and they're sorted from the lowest value to the highest.
 pub type Stock { pub readonly bins: List<Bin> }
@@ -97,11 +98,15 @@ pub fn parse(text: Str) -> Stock {
     invariant has_distinct_parts(bins)
     invariant every bin in bins { not _rest.has(bin.part) }
 
-    if count > 0 { bins.push(Bin { part, count }) }
+    bins.push(Bin { part, count })
   }
 
   bins.sort_with((a, b) => a.part.comes_before(b.part))
   Stock { bins }
+}
+
+pub spec fn Stock.lists(self, part: Part) -> Bool {
+  any bin in @bins { bin.part == part }
 }
 
 pub fn Stock.count_of(self, part: Part) -> Int {
@@ -117,7 +122,7 @@ pub fn Stock.count_of(self, part: Part) -> Int {
 pub fn Stock.recounted(self, new_count: pure fn(Bin) -> Int) -> Stock {
   claim every bin in @bins { result.count_of(bin.part) == max(new_count(bin), 0) }
   claim every part: Part {
-    if @count_of(part) == 0 { result.count_of(part) == 0 }
+    if not @lists(part) { result.count_of(part) == 0 }
   }
 
   var bins = List<Bin>()
@@ -141,6 +146,8 @@ pub fn Stock.recounted(self, new_count: pure fn(Bin) -> Int) -> Stock {
 
   Stock { bins }
 }
+
+pub fn Stock.without_empty_bins(self) -> Stock { @recounted(bin => bin.count) }
 
 // Names a part by its value and tolerance. Where another bin has the same ones, it adds the drift
 // and the rating, so that a name always says which drawer to open.

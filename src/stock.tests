@@ -24,7 +24,8 @@ test "a stock holds what its lines add up to, in the same order however they com
   stock = parse(stock_list(lines))
   counts = Kind.all.map(kind => lines.sum(((own, count)) => if own == kind { count } else { 0 }))
   expect Kind.all.map(kind => stock.count_of(part(kind.line))) == counts
-  expect stock.bins.size == counts.count(count => count > 0)
+  expect stock.bins.size == Set.of(lines.map(line => line.0)).size
+  expect stock.without_empty_bins().bins.size == counts.count(count => count > 0)
   expect parse(stock_list(lines.reversed())) == stock
 }
 
@@ -55,7 +56,10 @@ test "each column is read into its own figure" {
   }
 }
 
-test "a part that has run out isn't in stock" { expect listing("1k 1% 50ppm 1W 0").is_empty() }
+test "a part that has run out is listed, but isn't in stock" {
+  expect listing("1k 1% 50ppm 1W 0") == ["1k 1% x0"]
+  expect parse("1k 1% 50ppm 1W 0").without_empty_bins().bins.is_empty()
+}
 
 test "parts that look alike get longer names, in an order that doesn't depend on the file's" {
   lines = ["1k 1% 50ppm 1W 1", "1k 1% 50ppm 2W 1", "1k 1% 50ppm 1", "1k 1% 25ppm 1W 1"]
