@@ -959,11 +959,38 @@ test "the pick list never has more spares than the drawer does" with scenarios {
     write_file("board", "A --ohms 1k\nB --ohms 4k7\nC --ohms 1k\n")
     expect lists_with_spares("stock --board board --copies 10", "50%") == """
       Pick list:
-         10 of 1k 1% and 1 spare, leaving 0: A
-         10 of 4.7k 1%, leaving 0: B
+         10 of 1k 1% and 1 spare, leaving 0 and lacking 4 spares: A
+         10 of 4.7k 1%, leaving 0 and lacking 5 spares: B
 
       To buy:
          15 of 1k 1%: C
+
+      """
+  })
+}
+
+test "spares that are lacking are reported, but aren't bought or held against the board"
+    with scenarios {
+  with_tool(() => {
+    write_file("stock", "1k 1% 100ppm 1/4W x10\n")
+    result = run_command("stock --board - --copies 10 --spares 20%", input: "A --ohms 1k")
+    expect result.exit_code == 0
+    expect result.stdout.cut_text("Pick list:\n").1
+      == "   10 of 1k 1%, leaving 0 and lacking 2 spares: A\n"
+  })
+}
+
+test "only a row with less than its share says what it lacks" with scenarios {
+  with_tool(() => {
+    write_file("stock", "1k 1% 100ppm 1/4W x6\n10k 1% 100ppm 1/4W x7\n")
+    write_file("board", "A --ohms 1k\nB --ohms 10k\nC --ohms 1k\n")
+    expect lists_with_spares("stock --board board --copies 5", "30%") == """
+      Pick list:
+         5 of 1k 1% and 1 spare, leaving 0 and lacking 1 spare: A
+         5 of 10k 1% and 2 spares, leaving 0: B
+
+      To buy:
+         7 of 1k 1%: C
 
       """
   })
