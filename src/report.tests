@@ -354,7 +354,10 @@ test "a board's report shows each target's outcome, and every row of its lists" 
       else => " and {row.spares} spares"
     }
 
-    pattern = "   {row.count} of _{spares}, leaving {row.left}: {row.users.join(", ")}"
+    // What the row says that it gets and lacks has to add up to its share.
+    lack = (row.count * percent).ceil_div(100) - row.spares
+    lacking = if lack == 0 { "" } else { " and lacking {lack.with_noun("spare", "spares")}" }
+    pattern = "   {row.count} of _{spares}, leaving {row.left}{lacking}: {row.users.join(", ")}"
     said = read(lines.remove(0), pattern)
     expect bench.part_named(said[0]) == row.part
   }
