@@ -1,10 +1,7 @@
 # Notes
 
 ## Open questions about the spec
-- What should happen when the stock covers a row of the pick list, but not all of its spares? The
-  full share would be more than I have, against rules 3 and 10, and rule 13 forbids making room. For
-  now the row gets the spares that there are, perhaps none, and leaves 0. The rest aren't mentioned,
-  and aren't added to "To buy", which is for the short targets. Should they be?
+None.
 
 ## Rules that must always hold
 1. Whichever parts I pull from the drawer, at any temperature in my range, what I build is inside
@@ -28,6 +25,7 @@
 14. With `--spares 0%`, every answer is the same as without `--spares`.
 15. No value that I give on the command line is dropped in favor of another given there.
 16. A board says that nothing meets a target only if no amount of the listed parts would.
+17. The spares that a row gets and those that it lacks add up to its share.
 
 ## Other rules
 - Networks that miss the target are listed too, and marked. Those that pass a count, a rating or

@@ -15,7 +15,8 @@ pub type Outcome =
   | unmet
 
 // The rows of the two lists. A count is for all copies, and `users` are targets' names.
-pub data Pick { part: Part, count: Int, spares: Int, left: Int, users: List<Text> }
+// `lacking` is how many more spares a row would have had, if there were enough.
+pub data Pick { part: Part, count: Int, spares: Int, lacking: Int, left: Int, users: List<Text> }
 pub data Purchase { part: Part, count: Int, users: List<Text> }
 
 // The outcomes are in the board's order, and the rows are in the stock's.
@@ -52,6 +53,12 @@ pub spec fn picked(picks: [Pick], part: Part) -> Int {
 
 pub spec fn picked_spares(picks: [Pick], part: Part) -> Int {
   picks.sum(row => if row.part == part { row.spares } else { 0 })
+}
+
+pub spec fn Pick.accounts_for(self, share: SpareShare) -> Bool {
+  @spares + @lacking == spares_due(@count, share)
+    and @lacking >= 0
+    and (@lacking == 0 or @left == 0)
 }
 
 pub spec fn bought(purchases: [Purchase], part: Part) -> Int {
@@ -154,6 +161,9 @@ pub fn make(board: [Entry], stock: Stock, copies: Copies, share: SpareShare) -> 
       and row.count + row.spares + row.left == stock.count_of(row.part)
   }
 
+  // No spare goes missing unreported, and none is said to be lacking while one is left.
+  claim every row in result.picks { row.accounts_for(share) }
+
   // The parts to buy are enough for the whole board and both lists' spares, and no more.
   claim every part: Part {
     stock.count_of(part) + bought(result.purchases, part) == max(
@@ -195,6 +205,7 @@ pub fn make(board: [Entry], stock: Stock, copies: Copies, share: SpareShare) -> 
         and row.count + row.spares + row.left == stock.count_of(row.part)
     }
 
+    invariant every row in picks { row.accounts_for(share) }
     invariant every kind: Part {
       bought(purchases, kind)
         == if stock.bins[..done].any(each => each.part == kind) {
@@ -218,10 +229,18 @@ pub fn make(board: [Entry], stock: Stock, copies: Copies, share: SpareShare) -> 
     count = copies * taken.sum()
 
     // Spares come only from what no target took, so a row may get less than its share.
-    spares = min(spares_for(count, share), bin.count - count)
+    due = spares_for(count, share)
+    spares = min(due, bin.count - count)
     left = bin.count - count - spares
     if count > 0 {
-      picks.push(Pick { part, count, spares, left, users: users(board, taken) })
+      picks.push(Pick {
+        part,
+        count,
+        spares,
+        lacking: due - spares,
+        left,
+        users: users(board, taken),
+      })
     }
 
     wanted = outcomes.map(outcome => outcome.wants(part))

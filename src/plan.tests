@@ -124,7 +124,8 @@ fn plan_of(stock_list: Str, board: Str, copies: Copies, percent: Percent = 0) ->
 test "short targets share what's left, and a part that has enough left isn't bought" {
   plan = plan_of("1k 0% 0ppm 9\n4k7 0% 0ppm 3", "B --ohms 5k7\nA --ohms 1k\nC --ohms 9k4", 4)
   (small, large) = (helpers.part("1k 0% 0ppm"), helpers.part("4k7 0% 0ppm"))
-  expect plan.picks == [Pick { part: small, count: 4, spares: 0, left: 5, users: ["A"] }]
+  expect plan.picks
+    == [Pick { part: small, count: 4, spares: 0, lacking: 0, left: 5, users: ["A"] }]
   expect plan.purchases == [Purchase { part: large, count: 9, users: ["B", "C"] }]
 }
 
@@ -150,6 +151,7 @@ test "a row gets only the spares that there are, and the rest aren't bought" {
   (count, spares, left) = each((10, 0, 0), (11, 1, 0), (13, 3, 0), (14, 3, 1))
   plan = plan_of("1k 0% 0ppm {count}", "A --ohms 1k\nB --ohms 1k", 5, 30)
   expect plan.picks is [pick] and (pick.count, pick.spares, pick.left) == (10, spares, left)
+  expect plan.picks[0].lacking == 3 - spares
   expect plan.purchases.is_empty() and plan.is_complete()
 }
 
@@ -205,7 +207,8 @@ test "the lists are what building each copy by hand would take, and would lack" 
     takers.dedup()
     waiting.dedup()
     if count > 0 {
-      picks.push(Pick { part, count, spares, left, users: takers })
+      lacking = spares_by_hand(count, percent) - spares
+      picks.push(Pick { part, count, spares, lacking, left, users: takers })
     }
 
     if lack > 0 {

@@ -183,7 +183,14 @@ expect counted(1000, "copy", "copies") == "1000 copies"
 
 fn pick_text(row: Pick, stock: Stock) -> Text {
   spares = if row.spares == 0 { "" } else { " and {counted(row.spares, "spare", "spares")}" }
-  "{row.count} of {stock.name(row.part)}{spares}, leaving {row.left}: {row.users.join(", ")}"
+  lack = if row.lacking == 0 {
+    ""
+  } else {
+    " and lacking {counted(row.lacking, "spare", "spares")}"
+  }
+
+  users = row.users.join(", ")
+  "{row.count} of {stock.name(row.part)}{spares}, leaving {row.left}{lack}: {users}"
 }
 
 // Takes the whole stock, and not what's left of it, so that each part keeps its name.
