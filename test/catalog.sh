@@ -17,6 +17,8 @@ start=$(date +%s%N)
 echo 'A --ohms 3141 --parts 1' | "$PROGRAM" stock --board - > out
 limit=$((($(date +%s%N) - start) * 5 / 1000000000 + 1))
 
+failures=0
+
 # Takes the text to expect, and then the arguments.
 check() {
   expected_text=$1
@@ -25,8 +27,17 @@ check() {
   timeout "$limit" "$PROGRAM" stock "$@" > out || code=$?
   if [ "$code" -gt 1 ] || ! grep -qF -- "$expected_text" out; then
     echo "$*: expected '$expected_text' within $limit s, but got exit code $code"
-    exit 1
+    failures=$((failures + 1))
   fi
 }
 
 check 'meets  3.16k 0.01%' --ohms 3141 --parts 1
+
+# Nothing of one or two parts needs the pairs, whatever else is asked for.
+for target in '--ohms 3141 --parts 1' '--ohms 1G --parts 1' '--ohms 3141 --parts 2' \
+  '--ohms 1G --parts 2' '--ratio 0.66 --parts 2' '--ratio 0.5 --total 10k..100k --parts 2'; do
+  for rest in '' '--load 12V --temp 25'; do check '1. ±' $target $rest; done
+done
+
+check '100. ±' --ohms 3141 --parts 1 --top 100
+[ "$failures" = 0 ]
