@@ -19,15 +19,26 @@ pub data Prospect { span: Span, safe_amps: F64 }
 // range of two or more is kept at the index where that range is split.
 pub type Catalog { pub readonly blocks: List<Block>, prospects: List<Prospect> }
 
-// The pairs take long to index, so a search for one or two parts may leave them empty.
-pub data Catalogs { singles: Catalog, pairs: Catalog }
+// The pairs take much time and memory to index, so a search for one or two parts leaves them empty.
+pub type Catalogs { pub readonly singles: Catalog, pub readonly pairs: Catalog }
 
 // What a catalog's spans may shrink to, once one part of each block is tightened. `pieces` has the
 // tightened span for each bin, and `ranges` is indexed as the prospects are.
 pub type Narrowest { pieces: List<Span>, ranges: List<Span> }
 
-pub fn Catalogs.without_pairs(stock: Stock, temperatures: Temperatures) -> Catalogs {
-  Catalogs { singles: Catalog.of_singles(stock, temperatures), pairs: Catalog.of([]) }
+// Indexes only what a search for up to `size` parts needs.
+pub fn Catalogs.for_size(size: Int, stock: Stock, temperatures: Temperatures) -> Catalogs {
+  var catalogs = Catalogs {
+    singles: Catalog.of_singles(stock, temperatures),
+    pairs: Catalog.of([]),
+  }
+
+  catalogs.extend_to(size, stock, temperatures)
+  catalogs
+}
+
+pub fn Catalogs.extend_to(edit self, size: Int, stock: Stock, temperatures: Temperatures) {
+  if size > 2 and @pairs.blocks.is_empty() { @pairs = Catalog.of_pairs(stock, temperatures) }
 }
 
 // Returns the most parts that one of its blocks has.
@@ -133,11 +144,11 @@ fn pieces(stock: Stock, temperatures: Temperatures) -> List<Piece> {
   })
 }
 
-pub fn Catalog.of_singles(stock: Stock, temperatures: Temperatures) -> Catalog {
+fn Catalog.of_singles(stock: Stock, temperatures: Temperatures) -> Catalog {
   Catalog.of(pieces(stock, temperatures).map(piece => Block.single(piece)))
 }
 
-pub fn Catalog.of_pairs(stock: Stock, temperatures: Temperatures) -> Catalog {
+fn Catalog.of_pairs(stock: Stock, temperatures: Temperatures) -> Catalog {
   all = pieces(stock, temperatures)
   var blocks = List<Block>()
   for bin, first in all {

@@ -5,11 +5,7 @@ import ./power { Load }
 fn contender_in(lines: [Text], error: Fraction, load: Load? = none) -> Circuit? {
   drawer = stock.parse(lines.join("\n"))
   request = Request { ..request_for(:resistance(Fraction(1000))), load }
-  catalogs = Catalogs {
-    singles: Catalog.of_singles(drawer, request.temperatures),
-    pairs: Catalog.of_pairs(drawer, request.temperatures),
-  }
-
+  catalogs = Catalogs.for_size(4, drawer, request.temperatures)
   half = series(one("250 1% 0ppm"), one("250 1% 0ppm"))
   find(Suggestion { circuit: :resistor(series(half, half)), error }, catalogs, drawer, request)
 }

@@ -122,11 +122,7 @@ pub fn find(stock: Stock, request: Request, length: Length) -> Findings {
   claim is_ranked(result.best)
   claim has_no_repeats(result.best)
 
-  catalogs = Catalogs {
-    singles: Catalog.of_singles(stock, request.temperatures),
-    pairs: Catalog.of_pairs(stock, request.temperatures),
-  }
-
+  catalogs = Catalogs.for_size(request.max_parts, stock, request.temperatures)
   var overall = Shortlist(stock, request, length), best_of_each_size = List<Suggestion>()
   for size in 1..=request.max_parts {
     var search = Search(Shortlist(stock, request, length), Cutoff.unlimited())
@@ -147,12 +143,9 @@ pub fn find_smallest(stock: Stock, request: Request) -> Suggestion? {
 
   // Once the precise parts have run out, this saves searching every size for each target.
   if not cutoff.has_tight_enough_part(stock, request) { return none }
-  var catalogs = Catalogs.without_pairs(stock, request.temperatures)
+  var catalogs = Catalogs.for_size(1, stock, request.temperatures)
   for size in 1..=request.max_parts {
-    if size == 3 {
-      catalogs.pairs = Catalog.of_pairs(stock, request.temperatures)
-    }
-
+    catalogs.extend_to(size, stock, request.temperatures)
     var search = Search(Shortlist(stock, request, 1), Cutoff.within(request))
     search.run(catalogs, stock, size)
     if search.shortlist.best.first() is some(best) and request.is_met_by(best.circuit) {
