@@ -37,4 +37,18 @@ set_limit
 is_quick --ratio 0.5
 is_quick --ohms 10k --temp 25
 
+# Parts also tie if their drifts differ at 25 °C. In the last stock, the strongest are too few for
+# a network to use one twice.
+drifts='25ppm 1/4W x20,50ppm 1/4W x20,100ppm 1/4W x20,200ppm 1/4W x20,250ppm 1/4W x20'
+scarce='100ppm 1/16W x20,100ppm 1/10W x20,100ppm 1/8W x20,100ppm 1/4W x20,100ppm 5W x1'
+for lines in "$ratings" "$drifts" "$scarce"; do
+  series 48 4 "$lines" > stock
+  for rest in '' '--load 10mA' '--top 100'; do
+    set_limit --temp 25 $rest
+    for target in '--ratio 0.5' '--ratio 0.1' '--ohms 1k' '--ohms 10k'; do
+      is_quick $target --temp 25 $rest
+    done
+  done
+done
+
 [ "$failures" = 0 ]
