@@ -36,3 +36,12 @@ test "a circuit has to keep its ratings as it's stocked, however narrowly it mis
   found = contender_in(["1k 5% 0ppm {rating}W 1"], Fraction(1, 100), :amps(Fraction(1)))
   expect (found is not none) == is_found
 }
+
+// At 25 °C the drift doesn't matter, and each half takes up to 525 W.
+test "a circuit is built from those of its lookalikes that are strong enough" {
+  (count, is_found) = each((1, false), (2, true))
+  lines: List<Text> = ["500 5% 0ppm 524W 2", "500 5% 10ppm 525W {count}"]
+  found = contender_in(lines, Fraction(4, 100), :amps(Fraction(1)))
+  half = one("500 5% 10ppm 525W")
+  expect found == if is_found { Circuit.resistor(series(half, half)) } else { none }
+}

@@ -79,6 +79,25 @@ pub fn stock_list(bins: [(Kind, Count)]) -> Text {
   bins.map(((kind, count)) => "{kind.line} {count}").join("\n")
 }
 
+// Most of these have the same bounds as others do. The last two only have at 25 °C.
+pub table Lookalike | line: Str {
+  weak              | "30 5% 100ppm 1/16W"
+  middling          | "30 5% 100ppm 1/4W"
+  strong            | "30 5% 100ppm 2W"
+  large_weak        | "60 5% 100ppm 1/8W"
+  large_unrated     | "60 5% 100ppm"
+  steady            | "30 5% 10ppm 1/8W"
+  large_steady      | "60 5% 10ppm 1/2W"
+}
+
+pub fn lookalikes(bins: [(Lookalike, Count)]) -> Stock {
+  stock.parse(bins.map(((kind, count)) => "{kind.line} {count}").join("\n"))
+}
+
+pub fn at_25(request: Request) -> Request {
+  Request { ..request, temperatures: Temperatures { coldest: 25, hottest: 25 } }
+}
+
 pub fn request_of(wish: Wish, drive: Drive, max_parts: PartCount = 4) -> Request {
   target: Target = match wish {
     :ohms(ohms) => :resistance(Fraction(ohms))

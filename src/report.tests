@@ -1,7 +1,8 @@
 // These tests read every line of the report, and hold it against the request and the model.
 import ./bounds { Bounds }
 import ./helpers {
-  Count, Drive, Kind, Need, Percent, Wish, board_of, request_for, request_of, stock_list,
+  Count, Drive, Kind, Lookalike, Need, Percent, Wish, at_25, board_of, lookalikes, request_for,
+  request_of, stock_list,
 }
 import ./model { Figures }
 import ./reader { Bench, read_number }
@@ -315,6 +316,17 @@ test "the part to buy is the best for any smaller network that the stock and the
   set_time_limit(120s)
   lines = bins.map(((ohms, make, count)) => "{ohms} {make.line} {count}")
   expect_faithful(stock.parse(lines.join("\n")), request_of(wish, drive), 1)
+}
+
+test "the part to buy is the best where parts have the same bounds" (
+  bins: [(Lookalike, Count); 4],
+  wish: Wish,
+  drive: Drive,
+  is_at_25: Bool,
+) {
+  set_time_limit(120s)
+  request = request_of(wish, drive)
+  expect_faithful(lookalikes(bins), if is_at_25 { at_25(request) } else { request }, 1)
 }
 
 test "a board's report shows each target's outcome, and every row of its lists" (

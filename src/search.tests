@@ -1,5 +1,8 @@
 import ./fraction { Fraction }
-import ./helpers { Count, Drive, Kind, Level, Wish, ideal, request_for, request_of, stock_list }
+import ./helpers {
+  Count, Drive, Kind, Level, Lookalike, Wish, at_25, ideal, lookalikes, request_for, request_of,
+  stock_list,
+}
 import ./model { Figures }
 import ./power { Load }
 import ./request { Target }
@@ -114,6 +117,46 @@ test "the smallest circuit that meets the target is the one that trying them all
   set_time_limit(120s)
   request = Request { ..request_of(wish, drive, max_size), within: Fraction(percent, 100) }
   expect_smallest_as_model(stock.parse(stock_list(bins)), request)
+}
+
+test "finds what trying every circuit finds, where parts have the same bounds" (
+  bins: [(Lookalike, Count); 4],
+  wish: Wish,
+  drive: Drive,
+  is_at_25: Bool,
+  length: Length,
+) {
+  set_time_limit(120s)
+  usual = Request { ..request_of(wish, drive), within: Fraction(1, 5) }
+  request = if is_at_25 { at_25(usual) } else { usual }
+  expect_same_as_model(lookalikes(bins), request, length)
+  expect_smallest_as_model(lookalikes(bins), request)
+}
+
+// The loads are such that some places need the strongest part, of which there's only one.
+test "each place in a circuit gets a part that's strong enough for it, while there is one" {
+  set_time_limit(120s)
+  drawer =
+    lookalikes([(:weak, 2), (:middling, 1), (:strong, 1), (:steady, 1), (:large_weak, each(0, 2))])
+  (wish, drive) = each(
+    (Wish.ohms(40), Drive.volts(45)),
+    (Wish.ohms(75), Drive.amps(40)),
+    (Wish.ratio(128), Drive.volts(55)),
+  )
+  request = request_of(wish, drive)
+  expect_same_as_model(drawer, each(request, at_25(request)), 100)
+}
+
+test "lists each of the 100 networks that four ratings of one value can make, once" {
+  drawer = stock.parse([1, 2, 3, 4].map(watts => "1 0% 0ppm {watts}W 1").join("\n"))
+  found = find(drawer, request_for(:resistance(Fraction(2))), 100)
+  expect [1, 2, 3, 4].map(size => found.best.count(each => each.circuit.parts().size == size))
+    == [4, 12, 32, 52]
+}
+
+test "the largest counts of parts with the same bounds don't overflow" {
+  drawer = stock.parse("1 0% 0ppm 1W {Int.max_value()}\n1 0% 0ppm 2W {Int.max_value()}")
+  expect_same_as_model(drawer, request_for(:resistance(Fraction(4))), 9)
 }
 
 test "a size meets a target at just its least error, and not at a hair less" (
