@@ -1,12 +1,14 @@
-// Every single part or pair of parts that a stock can make, indexed so that the search can rule out
-// thousands of them with one test.
+// Every single part or pair of parts that a stock's families can make, indexed so that the search
+// can rule out thousands of them with one test.
 import ./bounds { Temperatures }
 import ./estimate { Span, Supply, is_clearly_above }
+import ./family { Families }
 import ./network { Join, Network }
 import ./stock { Stock }
 
-// A part from the stock's bin number `bin`. One with no rating has an infinite one here.
-pub data Piece { bin: Size, span: Span, rating: F64 }
+// A part from the stock's bin number `bin`, or the stand-in for a family that starts there. A
+// circuit may use `count` of it. One with no rating has an infinite one here.
+pub data Piece { bin: u32, count: u8, span: Span, rating: F64 }
 
 // In a pair, the first piece's bin is never after the second's.
 pub type Block = single(Piece) | pair(Join, Piece, Piece)
@@ -20,7 +22,11 @@ pub data Prospect { span: Span, safe_amps: F64 }
 pub type Catalog { pub readonly blocks: List<Block>, prospects: List<Prospect> }
 
 // The pairs take much time and memory to index, so a search for one or two parts leaves them empty.
-pub type Catalogs { pub readonly singles: Catalog, pub readonly pairs: Catalog }
+pub type Catalogs {
+  pub readonly families: Families,
+  pub readonly singles: Catalog,
+  pub readonly pairs: Catalog,
+}
 
 // What a catalog's spans may shrink to, once one part of each block is tightened. `pieces` has the
 // tightened span for each bin, and `ranges` is indexed as the prospects are.
@@ -28,17 +34,15 @@ pub type Narrowest { pieces: List<Span>, ranges: List<Span> }
 
 // Indexes only what a search for up to `size` parts needs.
 pub fn Catalogs.for_size(size: Int, stock: Stock, temperatures: Temperatures) -> Catalogs {
-  var catalogs = Catalogs {
-    singles: Catalog.of_singles(stock, temperatures),
-    pairs: Catalog.of([]),
-  }
-
-  catalogs.extend_to(size, stock, temperatures)
+  families = Families.of(stock, temperatures)
+  singles = Catalog.of(families.stand_ins.map(piece => Block.single(piece)))
+  var catalogs = Catalogs { families, singles, pairs: Catalog.of([]) }
+  catalogs.extend_to(size)
   catalogs
 }
 
-pub fn Catalogs.extend_to(edit self, size: Int, stock: Stock, temperatures: Temperatures) {
-  if size > 2 and @pairs.blocks.is_empty() { @pairs = Catalog.of_pairs(stock, temperatures) }
+pub fn Catalogs.extend_to(edit self, size: Int) {
+  if size > 2 and @pairs.blocks.is_empty() { @pairs = Catalog.of_pairs(@families.stand_ins) }
 }
 
 // Returns the most parts that one of its blocks has.
@@ -97,12 +101,17 @@ pub fn Block.count_from(self, bin: Size) -> Int {
   }
 }
 
-// Returns the bins of its first and last pieces.
-pub fn Block.bins(self) -> (Size, Size) {
+// Returns its first and last pieces.
+pub fn Block.ends(self) -> (Piece, Piece) {
   match self {
-    :single(piece) => (piece.bin, piece.bin)
-    :pair(_, first, second) => (first.bin, second.bin)
+    :single(piece) => (piece, piece)
+    :pair(_, first, second) => (first, second)
   }
+}
+
+pub fn Block.bins(self) -> (Size, Size) {
+  (first, last) = @ends()
+  (first.bin, last.bin)
 }
 
 fn Piece.overheats(self, supply: Supply) -> Bool {
@@ -120,7 +129,7 @@ pub fn Block.overheats(self, supply: Supply) -> Bool {
 fn Piece.safe_amps(self) -> F64 { (@rating / @span.low).sqrt() }
 fn Piece.safe_volts(self) -> F64 { (@rating * @span.low).sqrt() }
 
-fn Block.prospect(self) -> Prospect {
+pub fn Block.prospect(self) -> Prospect {
   span = @span()
   safe_amps = match self {
     :single(piece) => piece.safe_amps()
@@ -136,23 +145,10 @@ pub fn Prospect.overheats(self, supply: Supply) -> Bool {
   is_clearly_above(supply.amps_through(@span.low), @safe_amps)
 }
 
-fn pieces(stock: Stock, temperatures: Temperatures) -> List<Piece> {
-  List.filled_by(stock.bins.size, bin => {
-    part = stock.bins[bin].part
-    rating = part.rating.map(watts => watts.to_float()) else F64.infinity()
-    Piece { bin, span: Span.of(bounds.of_part(part, temperatures)), rating }
-  })
-}
-
-fn Catalog.of_singles(stock: Stock, temperatures: Temperatures) -> Catalog {
-  Catalog.of(pieces(stock, temperatures).map(piece => Block.single(piece)))
-}
-
-fn Catalog.of_pairs(stock: Stock, temperatures: Temperatures) -> Catalog {
-  all = pieces(stock, temperatures)
+fn Catalog.of_pairs(pieces: [Piece]) -> Catalog {
   var blocks = List<Block>()
-  for bin, first in all {
-    for second in all[bin..] {
+  for at, first in pieces {
+    for second in pieces[at..] {
       for join in Join.all { blocks.push(:pair(join, first, second)) }
     }
   }

@@ -16,7 +16,7 @@ fn drawer() -> Stock {
 test "the index finds the same blocks as testing each one" (low: u8, width: u8, volts: u8) {
   window = Span { low: F64(low), high: F64(low) + F64(width) }
   supply = Supply.voltage(F64(volts) / 16.0, 5.0)
-  pairs = Catalog.of_pairs(drawer(), temperatures)
+  pairs = Catalogs.for_size(4, drawer(), temperatures).pairs
   expect pairs.blocks.size == 30
   expect pairs.matching(each => each.span.may_be_inside(window) and not each.overheats(supply))
     == pairs.blocks.filter(
@@ -28,7 +28,7 @@ test "the index finds each block that fits with one part tightened" (low: u8, wi
   window = Span { low: F64(low), high: F64(low) + F64(width) }
   tightened =
     drawer().bins.map(bin => bin.part.ohms.to_float()).map(ohms => Span { low: ohms, high: ohms })
-  pairs = Catalog.of_pairs(drawer(), temperatures)
+  pairs = Catalogs.for_size(4, drawer(), temperatures).pairs
   found =
     pairs.matching_tightened(pairs.narrowest(tightened), (_, span) => span.may_be_inside(window))
   expect found == pairs.blocks.filter(block => block.narrowest(tightened).may_be_inside(window))
@@ -36,8 +36,8 @@ test "the index finds each block that fits with one part tightened" (low: u8, wi
 
 test "a block's estimates agree with the exact rules" (choice: u8, level: u8, is_voltage: Bool) {
   stock = drawer()
-  blocks =
-    Catalog.of_singles(stock, temperatures).blocks + Catalog.of_pairs(stock, temperatures).blocks
+  catalogs = Catalogs.for_size(4, stock, temperatures)
+  blocks = catalogs.singles.blocks + catalogs.pairs.blocks
   block = blocks[Int(choice) % blocks.size]
   network = block.network(stock)
   exact = Span.of(bounds.of_network(network, temperatures))
@@ -56,5 +56,5 @@ test "a block's estimates agree with the exact rules" (choice: u8, level: u8, is
 }
 
 test "an empty stock has no blocks" {
-  expect Catalog.of_pairs(stock.parse(""), temperatures).matching(_ => true).is_empty()
+  expect Catalogs.for_size(4, stock.parse(""), temperatures).pairs.matching(_ => true).is_empty()
 }

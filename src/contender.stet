@@ -6,6 +6,7 @@ import ./advice
 import ./bounds
 import ./catalog { Catalog, Catalogs, Narrowest }
 import ./estimate { Span }
+import ./family { Families }
 import ./fraction { Fraction }
 import ./frame { Frame, Limits }
 import ./network { Circuit }
@@ -39,15 +40,21 @@ fn Trial.new(grade: Fraction, error_to_beat: Fraction, stock: Stock, request: Re
 fn Trial.run(edit self, catalogs: Catalogs, most_parts: Int) {
   var narrowest_by_size = Map<Int, Narrowest>()
   for size in 1..=most_parts {
-    frame.for_each(size, @request.target, catalogs, @stock, (frame, core_size) => {
+    frame.for_each(size, @request.target, catalogs, (frame, core_size) => {
       cores = catalogs.of_size(core_size)
       narrowest = narrowest_by_size.get_or_insert_by(core_size, () => cores.narrowest(@tightened))
-      @try_cores(frame, cores, narrowest)
+      @try_cores(frame, cores, narrowest, catalogs.families)
     })
   }
 }
 
-fn Trial.try_cores(edit self, frame: Frame, cores: Catalog, narrowest: Narrowest) {
+fn Trial.try_cores(
+  edit self,
+  frame: Frame,
+  cores: Catalog,
+  narrowest: Narrowest,
+  families: Families,
+) {
   tight_frame = frame.with_spans(@tightened)
   var matching = cores.matching_tightened(narrowest, (core, tight_core) => {
     @may_win(frame, tight_frame, core.span, tight_core) and frame.may_keep(@limits, core)
@@ -58,8 +65,9 @@ fn Trial.try_cores(edit self, frame: Frame, cores: Catalog, narrowest: Narrowest
   rng.shuffle(edit matching)
   for core in matching {
     if @may_win(frame, tight_frame, core.span(), core.narrowest(@tightened))
-        and frame.can_take(core, @limits, @stock) {
-      @judge(frame.circuit(core, @stock))
+        and frame.can_take(core, @limits) {
+      (limits, stock) = (copy @limits, @stock)
+      frame.for_each_circuit(core, families, limits, stock, circuit => @judge(circuit))
     }
   }
 }
@@ -69,12 +77,14 @@ fn Trial.may_win(self, frame: Frame, tight_frame: Frame, core: Span, tight_core:
   tight_frame.value(core).may_be_inside(@window) or frame.value(tight_core).may_be_inside(@window)
 }
 
-fn Trial.judge(edit self, take circuit: Circuit) {
-  upgrade = advice.best_upgrade([circuit], @grade, @error_to_beat, @request) else return
-  if not @request.allows(circuit, @stock) { return }
+// Returns true if it would have won but isn't allowed, so that another with its error still may.
+fn Trial.judge(edit self, take circuit: Circuit) -> Bool {
+  upgrade = advice.best_upgrade([circuit], @grade, @error_to_beat, @request) else return false
+  if not @request.allows(circuit, @stock) { return true }
   @window = Span.around(@request.target, upgrade.error)
   @error_to_beat = upgrade.error
   @best = circuit
+  false
 }
 
 // Returns the circuit, as it's stocked, that beats `larger` with the loosest grade, then with the

@@ -2,6 +2,7 @@
 // A frame is such a circuit with its core still to be chosen.
 import ./catalog { Block, Catalogs, Prospect }
 import ./estimate { Span, Supply }
+import ./family { Families }
 import ./network { Circuit, Join, Network }
 import ./request { PartCount, Request, Target }
 import ./stock { Stock }
@@ -66,11 +67,11 @@ fn Frame.supply_to(self, core: Span, load: Supply) -> Supply? {
   supply
 }
 
-fn Frame.has_stock_for(self, block: Block, stock: Stock) -> Bool {
-  (first, last) = block.bins()
+fn has_stock_for(block: Block, layers: [Layer]) -> Bool {
+  (first, last) = block.ends()
   [first, last].all(
-    bin => block.count_from(bin) + @layers.sum(layer => layer.block.count_from(bin))
-      <= stock.bins[bin].count
+    piece => block.count_from(piece.bin) + layers.sum(layer => layer.block.count_from(piece.bin))
+      <= piece.count
   )
 }
 
@@ -95,14 +96,67 @@ pub fn Frame.may_keep(self, limits: Limits, core: Prospect) -> Bool {
   @supply_to(core.span, load) is some(supply) and not core.overheats(supply)
 }
 
-// Whether `core` is in its order and in stock here, and seems to keep every rating.
-pub fn Frame.can_take(self, core: Block, limits: Limits, stock: Stock) -> Bool {
-  if not @is_in_order(core, core.join()) or not @has_stock_for(core, stock) { return false }
+// Whether `core` is in stock here, and seems to keep every rating.
+fn Frame.can_hold(self, core: Block, limits: Limits) -> Bool {
+  if not has_stock_for(core, @layers) { return false }
   load = limits.load else return true
   @supply_to(core.span(), load) is some(supply) and not core.overheats(supply)
 }
 
-pub fn Frame.circuit(self, core: Block, stock: Stock) -> Circuit {
+pub fn Frame.can_take(self, core: Block, limits: Limits) -> Bool {
+  @is_in_order(core, core.join()) and @can_hold(core, limits)
+}
+
+// Visits the circuits that this frame and core stand for, and that seem to keep every count and
+// rating, until `visit` returns false. They all have the same error and total, and some may be
+// rearrangements of others.
+pub fn Frame.for_each_circuit(
+  self,
+  core: Block,
+  families: Families,
+  limits: Limits,
+  stock: Stock,
+  visit: fn(Circuit) -> Bool,
+) {
+  var frame = copy self
+  _ = frame.pick_members(
+    0,
+    core,
+    families,
+    limits,
+    (picked, own) => visit(picked.circuit(own, stock)),
+  )
+}
+
+// Picks members for the layer at `depth` and all that's inside it. Returns false once `visit` has.
+fn Frame.pick_members(
+  edit self,
+  depth: Int,
+  core: Block,
+  families: Families,
+  limits: Limits,
+  visit: fn(Frame, Block) -> Bool,
+) -> Bool {
+  layer = @layers.get(depth)
+    else return families.members_of(core).all(own => not @can_hold(own, limits) or visit(self, own))
+
+  // A divider's legs are walked from the stock's end, as in `for_each`.
+  var members = families.members_of(layer.block)
+  if layer.link is not :joined(_) { members.reverse() }
+  for own in members {
+    @layers[depth].block = own
+    if not has_stock_for(own, @layers[..depth]) or not @may_keep(limits, core.prospect()) {
+      continue
+    }
+
+    if not @pick_members(depth + 1, core, families, limits, visit) { return false }
+  }
+
+  @layers[depth] = layer
+  true
+}
+
+fn Frame.circuit(self, core: Block, stock: Stock) -> Circuit {
   var inside = core.network(stock)
   for layer in reverse @layers {
     own = layer.block.network(stock)
@@ -117,48 +171,42 @@ pub fn Frame.circuit(self, core: Block, stock: Stock) -> Circuit {
 }
 
 // Visits each frame of the circuits that have `size` parts, with how many of those its core has.
-pub fn for_each(
-  size: PartCount,
-  target: Target,
-  catalogs: Catalogs,
-  stock: Stock,
-  visit: fn(Frame, Int),
-) {
+pub fn for_each(size: PartCount, target: Target, catalogs: Catalogs, visit: fn(Frame, Int)) {
   var frame = Frame {}
-  if target is :resistance(_) { return frame.fill(size, catalogs, stock, visit) }
+  if target is :resistance(_) { return frame.fill(size, catalogs, visit) }
 
   // A higher total wins a tie, so starting from the top soon settles them.
   for single in reverse catalogs.singles.blocks {
     if size >= 2 {
-      frame.fill_inside(:top_leg, single, size - 1, catalogs, stock, visit)
+      frame.fill_inside(:top_leg, single, size - 1, catalogs, visit)
     }
 
     if size >= 3 {
-      frame.fill_inside(:bottom_leg, single, size - 1, catalogs, stock, visit)
+      frame.fill_inside(:bottom_leg, single, size - 1, catalogs, visit)
     }
   }
 
   if size == 4 {
     for pair in reverse catalogs.pairs.blocks {
-      frame.fill_inside(:top_leg, pair, 2, catalogs, stock, visit)
+      frame.fill_inside(:top_leg, pair, 2, catalogs, visit)
     }
   }
 }
 
 // Visits the frames for every network of `size` parts inside this one.
-fn Frame.fill(edit self, size: Int, catalogs: Catalogs, stock: Stock, visit: fn(Frame, Int)) {
+fn Frame.fill(edit self, size: Int, catalogs: Catalogs, visit: fn(Frame, Int)) {
   if size <= catalogs.largest_size() { return visit(self, size) }
 
   for join in Join.all {
     for single in catalogs.singles.blocks {
       if @is_in_order(single, join) {
-        @fill_inside(:joined(join), single, size - 1, catalogs, stock, visit)
+        @fill_inside(:joined(join), single, size - 1, catalogs, visit)
       }
     }
 
     if size == 4 {
       for pair in catalogs.pairs.blocks {
-        if pair.join() != join { @fill_inside(:joined(join), pair, 2, catalogs, stock, visit) }
+        if pair.join() != join { @fill_inside(:joined(join), pair, 2, catalogs, visit) }
       }
     }
   }
@@ -170,11 +218,10 @@ fn Frame.fill_inside(
   block: Block,
   size: Int,
   catalogs: Catalogs,
-  stock: Stock,
   visit: fn(Frame, Int),
 ) {
-  if not @has_stock_for(block, stock) { return }
+  if not has_stock_for(block, @layers) { return }
   @layers.push(Layer { link, block })
-  @fill(size, catalogs, stock, visit)
+  @fill(size, catalogs, visit)
   _ = @layers.pop()
 }

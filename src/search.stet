@@ -1,10 +1,11 @@
 // Finds the best circuits of each size. For every frame, it asks the catalog for the cores that
-// could beat the shortlist's cutoff, so n kinds of part take about n² log n steps and not n⁴.
+// could beat the shortlist's cutoff, so n families of parts take about n² log n steps and not n⁴.
 import random
 import ./catalog { Block, Catalog, Catalogs }
 import ./contender
 import ./cutoff { Cutoff }
 import ./estimate { Span }
+import ./family { Families }
 import ./fraction { Fraction }
 import ./frame { Frame, Limits }
 import ./network { Circuit }
@@ -46,14 +47,14 @@ fn Search.new(take shortlist: Shortlist, take first_cutoff: Cutoff) -> Search {
 
 fn Search.run(edit self, catalogs: Catalogs, stock: Stock, size: PartCount) {
   target = copy @shortlist.request.target
-  frame.for_each(size, target, catalogs, stock, (frame, core_size) => {
-    @try_cores(frame, catalogs.of_size(core_size))
+  frame.for_each(size, target, catalogs, (frame, core_size) => {
+    @try_cores(frame, catalogs.of_size(core_size), catalogs.families, stock)
   })
 
-  @judge_waiting()
+  @judge_waiting(catalogs.families, stock)
 }
 
-fn Search.try_cores(edit self, frame: Frame, cores: Catalog) {
+fn Search.try_cores(edit self, frame: Frame, cores: Catalog, families: Families, stock: Stock) {
   var matching = cores.matching(
     core => frame.value(core.span).may_be_inside(@cutoff.window) and frame.may_keep(@limits, core)
   )
@@ -65,9 +66,9 @@ fn Search.try_cores(edit self, frame: Frame, cores: Catalog) {
   }
 
   for core in matching {
-    if not frame.can_take(core, @limits, @shortlist.stock) { continue }
+    if not frame.can_take(core, @limits) { continue }
     @waiting.push(Candidate { frame, core, value: frame.value(core.span()) })
-    if @waiting.size == batch_size { @judge_waiting() }
+    if @waiting.size == batch_size { @judge_waiting(families, stock) }
   }
 }
 
@@ -85,13 +86,16 @@ fn Search.has_part_that_may_win(self, block: Block) -> Bool {
   [first, last].any(bin => @cutoff.can_be_beaten_with(@least_swings[bin]))
 }
 
-fn Search.judge_waiting(edit self) {
+fn Search.judge_waiting(edit self, families: Families, stock: Stock) {
   target = @shortlist.request.target.value().to_float()
   var batch = replace(edit @waiting, [])
   batch.sort_by(candidate => max(target - candidate.value.low, candidate.value.high - target))
   for candidate in batch {
     if @is_sure_to_lose(candidate) { continue }
-    @shortlist.offer(candidate.frame.circuit(candidate.core, @shortlist.stock))
+    candidate.frame.for_each_circuit(candidate.core, families, @limits, stock, circuit => {
+      @shortlist.offer(circuit)
+    })
+
     if @shortlist.cutoff() is some(last) { @cutoff = Cutoff.of(last, @shortlist.request) }
   }
 }
@@ -127,7 +131,7 @@ pub fn find(stock: Stock, request: Request, length: Length) -> Findings {
   for size in 1..=request.max_parts {
     var search = Search(Shortlist(stock, request, length), Cutoff.unlimited())
     search.run(catalogs, stock, size)
-    for suggestion in search.shortlist.best { overall.offer(suggestion.circuit) }
+    for suggestion in search.shortlist.best { _ = overall.offer(suggestion.circuit) }
     if search.shortlist.best.first() is some(best) { best_of_each_size.push(best) }
   }
 
@@ -145,7 +149,7 @@ pub fn find_smallest(stock: Stock, request: Request) -> Suggestion? {
   if not cutoff.has_tight_enough_part(stock, request) { return none }
   var catalogs = Catalogs.for_size(1, stock, request.temperatures)
   for size in 1..=request.max_parts {
-    catalogs.extend_to(size, stock, request.temperatures)
+    catalogs.extend_to(size)
     var search = Search(Shortlist(stock, request, 1), Cutoff.within(request))
     search.run(catalogs, stock, size)
     if search.shortlist.best.first() is some(best) and request.is_met_by(best.circuit) {

@@ -73,7 +73,8 @@ pub fn best_of(suggestions: [Suggestion], request: Request) -> Suggestion {
   best
 }
 
-pub fn Shortlist.offer(edit self, take circuit: Circuit) {
+// Returns false if the list is full of circuits that are at least as good.
+pub fn Shortlist.offer(edit self, take circuit: Circuit) -> Bool {
   offered = Suggestion { error: @request.error_of(circuit), circuit }
   var place = @best.size
   while place > 0 and outranks(offered, @best[place - 1], @request) {
@@ -82,10 +83,12 @@ pub fn Shortlist.offer(edit self, take circuit: Circuit) {
     place -= 1
   }
 
-  if place >= @length or not @request.allows(offered.circuit, @stock) { return }
-  if @best.any(kept => kept.circuit.is_rearrangement_of(offered.circuit)) { return }
+  if place >= @length { return false }
+  if not @request.allows(offered.circuit, @stock) { return true }
+  if @best.any(kept => kept.circuit.is_rearrangement_of(offered.circuit)) { return true }
   @best.insert(place, offered)
   @best.truncate(@length)
+  true
 }
 
 // Returns the suggestion that another has to beat to earn a place, or none if there's room for any.

@@ -9,15 +9,15 @@ test "circuits rank by error, then by fewer parts, then by higher resistance" {
   ranked = [ideal("1k"), series(ideal("500"), ideal("500")), ideal("1k1"), ideal("900")]
   (first, step) = (each(0..4), each(1, 3))
   var list = shortlist_for_1k(3)
-  for i in 0..4 { list.offer(:resistor(ranked[(first + i * step) % 4])) }
+  for i in 0..4 { _ = list.offer(:resistor(ranked[(first + i * step) % 4])) }
   expect list.best.map(kept => kept.circuit.whole()) == ranked[..3]
   expect list.cutoff() is some(last) and last.error.equals(Fraction(1, 10))
 }
 
 test "a rearrangement, or a circuit that isn't allowed, takes no place" {
   var list = shortlist_for_1k(2)
-  list.offer(:resistor(parallel(ideal("900"), ideal("1k"))))
-  list.offer(:resistor(parallel(ideal("1k"), ideal("900"))))
-  list.offer(:resistor(parallel(ideal("1k"), ideal("1k"))))
+  _ = list.offer(:resistor(parallel(ideal("900"), ideal("1k"))))
+  _ = list.offer(:resistor(parallel(ideal("1k"), ideal("900"))))
+  _ = list.offer(:resistor(parallel(ideal("1k"), ideal("1k"))))
   expect list.best.size == 1 and list.cutoff() is none
 }
