@@ -45,3 +45,9 @@ test "a circuit is built from those of its lookalikes that are strong enough" {
   half = one("500 5% 10ppm 525W")
   expect found == if is_found { Circuit.resistor(series(half, half)) } else { none }
 }
+
+test "a lookalike that misses its rating too narrowly for floats gives way to the next" {
+  lines: List<Text> = ["1k 5% 0ppm 1049.99999999999999999999W 1", "1k 5% 10ppm 1050W 1"]
+  expect contender_in(lines, Fraction(1, 100), :amps(Fraction(1)))
+    == :resistor(one("1k 5% 10ppm 1050W"))
+}
