@@ -96,7 +96,6 @@ pub fn parse(text: Str) -> Stock {
   var bins = List<Bin>()
   for part, count in counts {
     invariant has_distinct_parts(bins)
-    invariant every bin in bins { not _rest.has(bin.part) }
 
     bins.push(Bin { part, count })
   }
@@ -127,7 +126,6 @@ pub fn Stock.recounted(self, new_count: pure fn(Bin) -> Int) -> Stock {
 
   var bins = List<Bin>()
   for done, bin in @bins {
-    invariant has_distinct_parts(bins)
     invariant every kept in bins {
       any earlier in @bins[..done] {
         kept.part == earlier.part and kept.count == new_count(earlier)
