@@ -10,8 +10,7 @@ pub type Copies = Int where 1 <= it <= 1_000_000
 
 pub type Outcome =
   | drawn(Suggestion)  // Its parts come out of the stock.
-  // It takes nothing, but this would do if there were more of the listed parts.
-  | short(Suggestion)
+  | short(Suggestion)  // It takes nothing, but this would do with more of the listed parts.
   | unmet
 
 // The rows of the two lists. A count is for all copies, and `users` are targets' names.
