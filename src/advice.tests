@@ -1,9 +1,10 @@
-import ./helpers { ideal, one, parallel, part, request_for, series }
+import ./helpers { Level, ideal, one, parallel, part, request_for, series }
 import ./bounds
 import ./search
 import ./units
 
-fn stock_of(parts: [Part]) -> Stock {
+// Returns a stock that holds just these parts.
+fn drawer_for(parts: [Part]) -> Stock {
   lines = parts.map(part => {
     rating = part.rating.map(watts => units.quantity(watts, "W", :as_given)) else ""
     (ohms, tolerance) =
@@ -19,7 +20,7 @@ fn suggestion(circuit: Circuit, request: Request) -> Suggestion {
 }
 
 fn advice_for(request: Request, smaller: Circuit, larger: Circuit) -> Advice {
-  drawer = stock_of(smaller.parts() + larger.parts())
+  drawer = drawer_for(smaller.parts() + larger.parts())
   compare(suggestion(smaller, request), suggestion(larger, request), [], drawer, request)
 }
 
@@ -75,14 +76,12 @@ test "of two contenders, the looser grade wins, then the lesser error, and then 
   larger = Circuit.resistor(series(two_halves("1%"), one("1u 1% 0ppm")))
   smaller = suggestion(:resistor(ideal("2k")), request)
   contenders = [Circuit.resistor(stocked), Circuit.resistor(other)]
-  drawer = stock_of(stocked.parts() + other.parts())
+  drawer = drawer_for(stocked.parts() + other.parts())
   either_way = each(contenders[..], contenders.reversed())
   expect compare(smaller, suggestion(larger, request), either_way, drawer, request)
       is :buy_tighter(upgrade)
     and upgrade.circuit == :resistor(bought)
 }
-
-type Level = Int where 1 <= it <= 255
 
 test "an upgrade changes one part, and keeps every rating" (ohms: Level, volts: Level) {
   lines = "47 5% 50ppm 1/4W 2\n68 1% 50ppm 1/8W 2\n150 10% 50ppm 1W 1"

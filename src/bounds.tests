@@ -1,6 +1,4 @@
-import ./helpers { ideal, one, parallel, part, series }
-
-const room = Temperatures { coldest: 25, hottest: 25 }
+import ./helpers { ideal, one, parallel, part, room, series }
 
 fn runs_between(bounds: Bounds, low: Fraction, high: Fraction) -> Bool {
   bounds.low.equals(low) and bounds.high.equals(high)

@@ -8,6 +8,9 @@ import ./power { Load }
 import ./request { PartCount, Request, Target }
 import ./stock { Part, Stock }
 
+// No part drifts here.
+pub const room = Temperatures { coldest: 25, hottest: 25 }
+
 // Takes a line of a stock list without its count.
 pub fn part(line: Str) -> Part { stock.parse("{line} 1").bins[0].part }
 
@@ -18,13 +21,7 @@ pub fn parallel(a: Network, b: Network) -> Network { :joined(:parallel, a, b) }
 
 // Asks for `target` within 1%, at 25 °C, with no load and up to four parts.
 pub fn request_for(target: Target) -> Request {
-  Request {
-    target,
-    within: Fraction(1, 100),
-    temperatures: Temperatures { coldest: 25, hottest: 25 },
-    load: none,
-    max_parts: 4,
-  }
+  Request { target, within: Fraction(1, 100), temperatures: room, load: none, max_parts: 4 }
 }
 
 // Returns every way to bracket and join `size` parts, each of which may be any of `parts`.
@@ -75,11 +72,8 @@ pub type Level = Int where 1 <= it <= 255
 pub type Wish = ohms(Level) | ratio(Level) | ratio_with_total(Level, Level, Level)
 pub type Drive = unloaded | volts(Level) | amps(Level)
 
-pub fn stock_list(bins: [(Kind, Count)]) -> Text {
-  bins.map(((kind, count)) => "{kind.line} {count}").join("\n")
-}
-
-// Most of these have the same bounds as others do. The last two only have at 25 °C.
+// These parts share their bounds with others of the same value. The last two drift less than the
+// rest, so they only share them at 25 °C.
 pub table Lookalike | line: Str {
   weak              | "30 5% 100ppm 1/16W"
   middling          | "30 5% 100ppm 1/4W"
@@ -90,13 +84,25 @@ pub table Lookalike | line: Str {
   large_steady      | "60 5% 10ppm 1/2W"
 }
 
-pub fn lookalikes(bins: [(Lookalike, Count)]) -> Stock {
-  stock.parse(bins.map(((kind, count)) => "{kind.line} {count}").join("\n"))
+// A table of parts, each of which is a line of a stock list without its count.
+pub trait Listed { listing(self) -> Str }
+
+pub Kind is Listed {
+  fn listing(self) -> Str { @line }
 }
 
-pub fn at_25(request: Request) -> Request {
-  Request { ..request, temperatures: Temperatures { coldest: 25, hottest: 25 } }
+pub Lookalike is Listed {
+  fn listing(self) -> Str { @line }
 }
+
+// Takes a part and a count for each line.
+pub fn stock_list<K: Listed, N: Shown>(rows: [(K, N)]) -> Text {
+  rows.map(((kind, count)) => "{kind.listing()} {count}").join("\n")
+}
+
+pub fn stock_of<K: Listed, N: Shown>(rows: [(K, N)]) -> Stock { stock.parse(stock_list(rows)) }
+
+pub fn at_25(request: Request) -> Request { Request { ..request, temperatures: room } }
 
 pub fn request_of(wish: Wish, drive: Drive, max_parts: PartCount = 4) -> Request {
   target: Target = match wish {

@@ -1,6 +1,6 @@
 // These tests run the real main on a simulated machine.
 import server/scenarios { CommandResult, run_command, start_command, write_file }
-import ./helpers { Count, Drive, Kind, Wish, request_of, stock_list }
+import ./helpers { Count, Drive, Kind, Wish, request_of, stock_list, stock_of }
 import ./request { PartCount }
 import ./shortlist { Length }
 
@@ -394,7 +394,7 @@ test "every option reaches the report, and the order of the stock's lines never 
   length: Length,
 ) with scenarios {
   set_time_limit(120s)
-  stock = stock.parse(stock_list(bins)).without_empty_bins()
+  stock = stock_of(bins).without_empty_bins()
   request = request_of(wish, drive, max_size)
   with_tool(() => {
     arguments = "- {arguments_for(wish, drive)} --within 1% --parts {max_size} --top {length}"

@@ -1,6 +1,6 @@
 import ./diagram
 import ./fraction { Fraction }
-import ./helpers { Kind, Need, Percent, board_of, read_board }
+import ./helpers { Kind, Need, Percent, board_of, read_board, stock_of }
 import ./model
 import ./request { Request }
 
@@ -58,10 +58,6 @@ test "any listed part may be bought, with no preference for those in stock" {
 
 type FewCopies = Int where 1 <= it <= 3
 type Supply = Int where 0 <= it <= 9
-
-fn stock_of(lines: [(Kind, Int)]) -> Stock {
-  stock.parse(lines.map(((kind, count)) => "{kind.line} {count}").join("\n"))
-}
 
 fn expect_best(found: Suggestion, stock: Stock, request: Request) {
   figures = model.figures_of(found.circuit, request)
@@ -176,7 +172,7 @@ test "the lists are what building each copy by hand would take, and would lack" 
 ) {
   set_time_limit(120s)
   percent = each(0, some_percent)
-  (drawer, board) = (stock_of(bins.map(((kind, count)) => (kind, Int(count)))), board_of(needs))
+  (drawer, board) = (stock_of(bins), board_of(needs))
   plan = make(board, drawer, copies, Fraction(percent, 100))
   expect plan.outcomes == serve(board, drawer, copies)
   var picked = List<(Part, Text)>(), needed = List<(Part, Text)>()

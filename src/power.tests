@@ -1,6 +1,4 @@
-import ./helpers { every_network, ideal, one, parallel, part, series }
-
-const room = Temperatures { coldest: 25, hottest: 25 }
+import ./helpers { every_network, ideal, one, parallel, part, room, series }
 
 fn worst_watts(network: Network, load: Load) -> List<Fraction> {
   worst_heat(network, load, room).map(heat => heat.watts.reduced())

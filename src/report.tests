@@ -1,8 +1,8 @@
 // These tests read every line of the report, and hold it against the request and the model.
 import ./bounds { Bounds }
 import ./helpers {
-  Count, Drive, Kind, Lookalike, Need, Percent, Wish, at_25, board_of, lookalikes, request_for,
-  request_of, stock_list,
+  Count, Drive, Kind, Lookalike, Need, Percent, Wish, at_25, board_of, request_for, request_of,
+  stock_list, stock_of,
 }
 import ./model { Figures }
 import ./reader { Bench, read_number }
@@ -256,7 +256,7 @@ test "the report says all that was found, and all that it says is true" (
   length: Length,
 ) {
   set_time_limit(120s)
-  expect_faithful(stock.parse(stock_list(bins)), request_of(wish, drive, max_size), length)
+  expect_faithful(stock_of(bins), request_of(wish, drive, max_size), length)
 }
 
 test "the report is true of a full drawer, where some parts look alike" {
@@ -275,7 +275,7 @@ test "no smaller network does as well as one that the advice would have me build
   drive: Drive,
 ) {
   set_time_limit(120s)
-  (drawer, request) = (stock.parse(stock_list(bins)), request_of(wish, drive))
+  (drawer, request) = (stock_of(bins), request_of(wish, drive))
   best = List.filled_by(4, i => model.best_of_size(i + 1, drawer, request, 1))
   for line in write(search.find(drawer, request, 1), drawer, request).lines() {
     [_, size, said] = blanks(line, "   From _ to _: _") else continue
@@ -326,7 +326,7 @@ test "the part to buy is the best where parts have the same bounds" (
 ) {
   set_time_limit(120s)
   request = request_of(wish, drive)
-  expect_faithful(lookalikes(bins), if is_at_25 { at_25(request) } else { request }, 1)
+  expect_faithful(stock_of(bins), if is_at_25 { at_25(request) } else { request }, 1)
 }
 
 test "a board's report shows each target's outcome, and every row of its lists" (
@@ -336,7 +336,7 @@ test "a board's report shows each target's outcome, and every row of its lists" 
   percent: Percent,
 ) {
   set_time_limit(120s)
-  (drawer, board) = (stock.parse(stock_list(bins)), board_of(needs))
+  (drawer, board) = (stock_of(bins), board_of(needs))
   (bench, copies) = (Bench { stock: drawer }, 1 + Int(is_doubled))
   made = plan.make(board, drawer, copies, Fraction(percent, 100))
   sections = write_board(made, board, drawer, copies).split_text("\n\n").list()

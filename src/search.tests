@@ -1,7 +1,6 @@
 import ./fraction { Fraction }
 import ./helpers {
-  Count, Drive, Kind, Level, Lookalike, Wish, at_25, ideal, lookalikes, request_for, request_of,
-  stock_list,
+  Count, Drive, Kind, Level, Lookalike, Wish, at_25, ideal, request_for, request_of, stock_of,
 }
 import ./model { Figures }
 import ./power { Load }
@@ -34,12 +33,12 @@ test "finds what trying every circuit finds" (
   length: Length,
 ) {
   set_time_limit(120s)
-  expect_same_as_model(stock.parse(stock_list(bins)), request_of(wish, drive, max_size), length)
+  expect_same_as_model(stock_of(bins), request_of(wish, drive, max_size), length)
 }
 
 test "finds what trying every circuit finds, where there are many batches of them" {
   set_time_limit(120s)
-  drawer = stock.parse(Kind.all.map(kind => "{kind.line} 3").join("\n"))
+  drawer = stock_of(Kind.all.map(kind => (kind, 3)))
   (wish, drive) = each(
     (Wish.ohms(31), Drive.unloaded),
     (Wish.ohms(50), Drive.volts(90)),
@@ -116,7 +115,7 @@ test "the smallest circuit that meets the target is the one that trying them all
 ) {
   set_time_limit(120s)
   request = Request { ..request_of(wish, drive, max_size), within: Fraction(percent, 100) }
-  expect_smallest_as_model(stock.parse(stock_list(bins)), request)
+  expect_smallest_as_model(stock_of(bins), request)
 }
 
 test "finds what trying every circuit finds, where parts have the same bounds" (
@@ -129,15 +128,20 @@ test "finds what trying every circuit finds, where parts have the same bounds" (
   set_time_limit(120s)
   usual = Request { ..request_of(wish, drive), within: Fraction(1, 5) }
   request = if is_at_25 { at_25(usual) } else { usual }
-  expect_same_as_model(lookalikes(bins), request, length)
-  expect_smallest_as_model(lookalikes(bins), request)
+  expect_same_as_model(stock_of(bins), request, length)
+  expect_smallest_as_model(stock_of(bins), request)
 }
 
 // The loads are such that some places need the strongest part, of which there's only one.
 test "each place in a circuit gets a part that's strong enough for it, while there is one" {
   set_time_limit(120s)
-  drawer =
-    lookalikes([(:weak, 2), (:middling, 1), (:strong, 1), (:steady, 1), (:large_weak, each(0, 2))])
+  drawer = stock_of([
+    (Lookalike.weak, 2),
+    (:middling, 1),
+    (:strong, 1),
+    (:steady, 1),
+    (:large_weak, each(0, 2)),
+  ])
   (wish, drive) = each(
     (Wish.ohms(40), Drive.volts(45)),
     (Wish.ohms(75), Drive.amps(40)),
@@ -166,7 +170,7 @@ test "a size meets a target at just its least error, and not at a hair less" (
   size: PartCount,
 ) {
   set_time_limit(120s)
-  (drawer, request) = (stock.parse(stock_list(bins)), request_of(wish, drive, size))
+  (drawer, request) = (stock_of(bins), request_of(wish, drive, size))
   best = model.best_of_size(size, drawer, request, 1).first() else return
   for share in [Fraction(1), Fraction(1).minus(Fraction.power_of_ten(-25))] {
     expect_smallest_as_model(drawer, Request { ..request, within: best.error.times(share) })
