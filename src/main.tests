@@ -4,13 +4,13 @@ import ./helpers { Count, Drive, Kind, Wish, request_of, stock_list, stock_of }
 import ./request { PartCount }
 import ./shortlist { Length }
 
-const drawer = """
+pub const drawer = """
   1k  1%   100ppm 1/4W x2
   2k2 5%   200ppm      x1
   10k 0.1% 25ppm  1/8W x1
   """
 
-const example_drawer = """
+pub const example_drawer = """
   100  5%   250ppm 1W   x4
   220  5%   250ppm 1/4W x10
   470  1%   100ppm 1/4W x6
@@ -24,11 +24,11 @@ const example_drawer = """
   100k 1%   100ppm 1/4W x15
   """
 
-fn with_tool(scene: fn()) {
+pub fn with_tool(scene: fn()) {
   scenarios.run(main, autostart: false, files: [("drawer", drawer)], scene)
 }
 
-fn refusal(message: Str) -> CommandResult {
+pub fn refusal(message: Str) -> CommandResult {
   CommandResult { exit_code: 2, stderr: "respick: {message}\n" }
 }
 
@@ -413,69 +413,6 @@ test "a range of temperatures may begin below zero" with scenarios {
   with_tool(() => {
     result = run_command("- --ohms 1k --temp -75..30", input: "1k 0% 100ppm 1")
     expect result.stdout.contains("from -75 to 30 °C") and result.stdout.contains("990Ω to 1.01kΩ")
-  })
-}
-
-test "a mistake in the command line" with scenarios {
-  (arguments, mistake) = each(
-    ("", options.Mistake.target),
-    ("--ohms 1k --ratio 0.5", options.Mistake.target),
-    ("--ohms 0", options.Mistake.ohms),
-    ("--ratio 0", options.Mistake.ratio),
-    ("--ratio 5/5", options.Mistake.ratio),
-    ("--ratio 0.5 --total 1k", options.Mistake.total),
-    ("--ratio 0.5 --total 2k..1k", options.Mistake.total),
-    ("--ohms 1k --total 1k..2k", options.Mistake.stray_total),
-    ("--ohms 1k --within 1", options.Mistake.within),
-    ("--ohms 1k --temp 70..0", options.Mistake.temp),
-    ("--ohms 1k --temp -274..0", options.Mistake.temp),
-    ("--ohms 1k --load 12", options.Mistake.load),
-    ("--ohms 1k --load 0V", options.Mistake.load),
-    ("--ratio 0.5 --parts 1", options.Mistake.parts),
-  )
-  with_tool(() => {
-    result = run_command("drawer {arguments}")
-    expect result.exit_code == 2 and result.stdout == ""
-    expect result.stderr.contains("{mistake.message}")
-  })
-}
-
-test "a second load doesn't replace the first" with scenarios {
-  with_tool(() => {
-    expect run_command("- --ohms 1k --load 100V --load 1mA", input: "1k 1% 100ppm 1/4W x10")
-      == refusal("--load was given twice (see --help)")
-  })
-}
-
-test "an option can't be repeated in another spelling, with the same value" with scenarios {
-  with_tool(() => {
-    expect run_command("drawer --board - --copies=2 --copies 2", input: "A --ohms 1k")
-      == refusal("--copies was given twice (see --help)")
-  })
-}
-
-// The options are taken from --help, so that a new one is tried too.
-test "no option that takes a value may come twice" with scenarios {
-  (first, second) = (each(" 2", "=2"), each(" 2", "=2", " 3"))
-  with_tool(() => {
-    help = run_command("--help").stdout
-    options = help.lines().filter_map(line => line.words().first()?.strip_prefix("--"))
-    expect options.has("ohms") and options.has("spares")
-    for option in options {
-      expect run_command("--{option}{first} drawer --{option}{second}")
-        == refusal("--{option} was given twice (see --help)")
-    }
-  })
-}
-
-test "a stock list that can't be used" with scenarios {
-  with_tool(() => {
-    expect run_command("missing --ohms 1k") == refusal("\"missing\": no such file or folder")
-    expect run_command("- --ohms 1k", input: [0xff]) == refusal("the stock list isn't UTF-8 text")
-    expect run_command("- --ohms 1k", input: "\n1k 1% 5 2")
-      == refusal("line 2 of the stock list: the drift has to be in ppm for each °C, such as 100ppm")
-    expect run_command("- --ohms 1k --temp 125", input: "1k 1% 10000ppm 2")
-      == refusal("1k 1% would drift by 100% or more at these temperatures")
   })
 }
 
@@ -1003,53 +940,5 @@ test "a share of spares that can't be used is refused before any file is read" w
       "{each("drawer", "missing")} --board - --spares={share}",
       input: "A --ohms 1k",
     ) == refusal("--spares has to be a percentage from 0% to 100%, such as 10% (see --help)")
-  })
-}
-
-test "a mistake in the command line, to do with a board" with scenarios {
-  (arguments, message) = each(
-    ("drawer --ohms 1k --copies 2", "--copies only goes with --board"),
-    ("drawer --copies 1", "--copies only goes with --board"),
-    ("drawer --ohms 1k --spares 10%", "--spares only goes with --board"),
-    ("drawer --ohms 1k --spares 0% --copies 2", "--spares only goes with --board"),
-    ("drawer --board - --copies 0", "--copies must be 1 to 1000000"),
-    ("drawer --board - --copies 1000001", "--copies must be 1 to 1000000"),
-    ("- --board -", "the stock list and --board can't both be -"),
-    ("drawer --board - --within 1", "--within has to be a percentage, such as 0.5%"),
-    ("drawer --board - --temp 9..1", "{Mistake.temp.message}"),
-  )
-  with_tool(() => {
-    expect run_command(arguments, input: "A --ohms 1k --within 2% --temp 25")
-      == refusal("{message} (see --help)")
-  })
-}
-
-test "one target's options don't go with a board" with scenarios {
-  option = each("--ohms 1k", "--ratio 0.5", "--total 1k..2k", "--load 5V", "--top 5")
-  with_tool(() => {
-    expect run_command("drawer --board - {option}", input: "A --ohms 1k")
-      == refusal("--ohms, --ratio, --total, --load and --top don't go with --board (see --help)")
-  })
-}
-
-test "a board that can't be used" with scenarios {
-  with_tool(() => {
-    command = "drawer --board -"
-    expect run_command("drawer --board missing") == refusal("\"missing\": no such file or folder")
-    expect run_command(command, input: [0xff]) == refusal("the board isn't UTF-8 text")
-    expect run_command(command, input: each("", "# A\n\n")) == refusal("the board has no targets")
-    expect run_command(command, input: "R1 --ohms 1k\n# again\nR1 --ohms 4k7\n")
-      == refusal("line 3 of the board: the name R1 is already used")
-  })
-}
-
-test "drift is only checked at the temperatures that a board's lines have" with scenarios {
-  with_tool(() => {
-    (command, input) = ("- --board board --temp 125", "1k 1% 10000ppm 2")
-    write_file("board", "A --ohms 1k --temp 25")
-    expect run_command(command, input: input).exit_code == 0
-    write_file("board", "A --ohms 1k --temp 25\nB --ohms 1k")
-    expect run_command(command, input: input)
-      == refusal("line 2 of the board: 1k 1% would drift by 100% or more at these temperatures")
   })
 }
