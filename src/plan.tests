@@ -112,7 +112,7 @@ test "the counts never decide whether anything meets a target" (
     == serve(board, full, copies).map(outcome => outcome is not :drawn(_))
 }
 
-fn plan_of(stock_list: Str, board: Str, copies: Copies, percent: Percent = 0) -> Plan {
+pub fn plan_of(stock_list: Str, board: Str, copies: Copies, percent: Percent = 0) -> Plan {
   drawer = stock.parse(stock_list)
   make(read_board(board, drawer), drawer, copies, Fraction(percent, 100))
 }
@@ -130,31 +130,6 @@ test "the largest count and the most copies don't overflow" {
   plan = plan_of("1k 0% 0ppm {Int.max_value()}", "A --ohms 4k", 1_000_000, percent)
   expect plan.picks is [pick] and pick.count == 4_000_000 and pick.spares == spares
   expect plan.is_complete()
-}
-
-test "spares are rounded once for a row, and not for each target or copy" {
-  plan = plan_of(
-    "1k 0% 0ppm 9\n4k7 0% 0ppm 1",
-    "A --ohms 1k\nB --ohms 1k\nC --ohms 4k7\nD --ohms 4k7",
-    3,
-    10,
-  )
-  expect plan.picks is [pick] and (pick.count, pick.spares, pick.left) == (6, 1, 2)
-  expect plan.purchases is [purchase] and purchase.count == 6 + 1 - 1
-}
-
-test "a row gets only the spares that there are, and the rest aren't bought" {
-  (count, spares, left) = each((10, 0, 0), (11, 1, 0), (13, 3, 0), (14, 3, 1))
-  plan = plan_of("1k 0% 0ppm {count}", "A --ohms 1k\nB --ohms 1k", 5, 30)
-  expect plan.picks is [pick] and (pick.count, pick.spares, pick.left) == (10, spares, left)
-  expect plan.picks[0].lacking == 3 - spares
-  expect plan.purchases.is_empty() and plan.is_complete()
-}
-
-test "a short target buys what the pick list's spares took, and spares of its own" {
-  (count, missing) = each((10, 12), (11, 12), (12, 12), (13, 11), (19, 5))
-  plan = plan_of("1k 0% 0ppm {count}", "A --ohms 1k\nB --ohms 1k", 10, 20)
-  expect plan.purchases is [purchase] and purchase.count == missing and purchase.users == ["B"]
 }
 
 // Counts out spares one at a time, until they make up the share.

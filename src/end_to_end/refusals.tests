@@ -1,4 +1,5 @@
 // Mistakes in the command line, the stock list and the board, each of which exits with 2.
+// Those of --spares are in spares.tests.
 import server/scenarios { run_command, write_file }
 import ../main { refusal, with_tool }
 import ../options { Mistake }
@@ -59,8 +60,6 @@ test "a mistake in the command line, to do with a board" with scenarios {
   (arguments, message) = each(
     ("drawer --ohms 1k --copies 2", "--copies only goes with --board"),
     ("drawer --copies 1", "--copies only goes with --board"),
-    ("drawer --ohms 1k --spares 10%", "--spares only goes with --board"),
-    ("drawer --ohms 1k --spares 0% --copies 2", "--spares only goes with --board"),
     ("drawer --board - --copies 0", "--copies must be 1 to 1000000"),
     ("drawer --board - --copies 1000001", "--copies must be 1 to 1000000"),
     ("- --board -", "the stock list and --board can't both be -"),
