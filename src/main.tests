@@ -59,6 +59,43 @@ test "a resistance" with scenarios {
   })
 }
 
+test "five networks are drawn by default, even if most of them miss" with scenarios {
+  with_tool(() => {
+    input = "4k7 5% 250ppm 1/4W x2\n10k 0.1% 25ppm 1/8W x1\n100k 1% 100ppm 1/4W x1"
+    arguments = "- --ohms 10k --parts 2"
+    expect run_command(arguments, input: input) == CommandResult {
+      stdout: """
+        Target: 10kΩ within 2%, from 0 to 70 °C
+        Load: none given, so power ratings aren't checked
+
+        1. ±0.212613%, meets the target: 9.97876kΩ to 10.0213kΩ
+           o──[10k 0.1%]──o
+
+        2. ±9.38706%, misses the target: 9.06129kΩ to 9.12039kΩ
+           o──┬─[10k 0.1%]─┬──o
+              └─[100k 1%]──┘
+
+        3. ±11.7047%, misses the target: 8.82953kΩ to 9.98104kΩ
+           o──[4.7k 5%]──[4.7k 5%]──o
+
+        4. ±50.1178%, misses the target: 14.3935kΩ to 15.0118kΩ
+           o──[4.7k 5%]──[10k 0.1%]──o
+
+        5. ±55.8524%, misses the target: 4.41476kΩ to 4.99052kΩ
+           o──[4.7k 5%]──o
+
+        The best of each size:
+           1 part   ±0.212613%  meets   10k 0.1%
+           2 parts  ±9.38706%   misses  10k 0.1% || 100k 1%
+
+        A tighter part, or another part?
+           From 1 part to 2: a tighter part from your stock wins, with ±0.212613% against ±9.38706%.
+
+        """,
+    }
+  })
+}
+
 test "a divider that misses its target, with the stock on standard input" with scenarios {
   with_tool(() => {
     arguments = "- --ratio 2.5/5 --total 1k..3k --temp 25 --within 0.9% --parts 2"
@@ -136,6 +173,61 @@ test "the heading says which figures it has rounded" with scenarios {
   })
 }
 
+test "parts that differ only in their ratings each go where they're strong enough" with scenarios {
+  with_tool(() => {
+    input = "100 1% 100ppm 1/8W x2\n100 1% 100ppm 1W x1"
+    arguments = "- --ohms 150 --load 7.5V --parts 3 --top 1"
+    expect run_command(arguments, input: input) == CommandResult {
+      stdout: """
+        Target: 150Ω within 2%, from 0 to 70 °C
+        Load: 7.5V across it
+
+        1. ±1.4545%, meets the target: 147.831Ω to 152.182Ω
+           o──[100 1% 100ppm 1W]──┬─[100 1% 100ppm 125mW]─┬──o
+                                  └─[100 1% 100ppm 125mW]─┘
+           100 1% 100ppm 1W takes up to 253.667mW of its 1W
+           100 1% 100ppm 125mW takes up to 64.6427mW of its 125mW
+
+        The best of each size:
+           1 part   ±34.297%  misses  100 1% 100ppm 1W
+           3 parts  ±1.4545%  meets   100 1% 100ppm 1W + (100 1% 100ppm 125mW || 100 1% 100ppm 125mW)
+
+        A tighter part, or another part?
+           From 1 part to 3: another part wins.
+              No smaller network beats it with one part tightened, even to 0.01%.
+
+        """,
+    }
+  })
+}
+
+test "a current through unrated shunts, from lines that end at CR and add up" with scenarios {
+  with_tool(() => {
+    input = "# shunts\r0R22 5% 300ppm 1\r220m 5% 300ppm x1 # found later\r"
+    arguments = "- --ohms R11 --load 2A --temp 25 --within 5% --top 1"
+    expect run_command(arguments, input: input) == CommandResult {
+      stdout: """
+        Target: 110mΩ within 5%, at 25 °C
+        Load: 2A through it
+
+        1. ±5%, meets the target: 104.5mΩ to 115.5mΩ
+           o──┬─[220m 5%]─┬──o
+              └─[220m 5%]─┘
+           220m 5% takes up to 231mW, and has no stated rating
+
+        The best of each size:
+           1 part   ±110%  misses  220m 5%
+           2 parts  ±5%    meets   220m 5% || 220m 5%
+
+        A tighter part, or another part?
+           From 1 part to 2: another part wins.
+              No smaller network beats it with one part tightened, even to 0.01%.
+
+        """,
+    }
+  })
+}
+
 test "a load that only the unrated part can take" with scenarios {
   with_tool(() => {
     result = run_command("drawer --ohms 1k --load 1A --temp 25")
@@ -149,6 +241,23 @@ test "a part at its rating isn't shown to pass it" with scenarios {
   with_tool(() => {
     result = run_command("- --ohms 3 --load 1V", input: "3 0% 0ppm 1/3W 1")
     expect result.stdout.contains("3 0% takes up to 1/3W of its 1/3W\n")
+  })
+}
+
+test "a load that no network can take" with scenarios {
+  with_tool(() => {
+    input = "1k 1% 100ppm 1/4W x10"
+    arguments = "- --ohms 1k --load 100V"
+    expect run_command(arguments, input: input) == CommandResult {
+      exit_code: 1,
+      stdout: """
+        Target: 1kΩ within 2%, from 0 to 70 °C
+        Load: 100V across it
+
+        Nothing can be built from this stock within its counts and these limits.
+
+        """,
+    }
   })
 }
 

@@ -112,3 +112,22 @@ test "drift is only checked at the temperatures that a board's lines have" with 
       == refusal("line 2 of the board: 1k 1% would drift by 100% or more at these temperatures")
   })
 }
+
+test "an option can't be repeated on a board's line" with scenarios {
+  with_tool(() => {
+    input = "A --ohms 1k\n\nB --ohms 1k --load 100V --load=1mA\n"
+    expect run_command("drawer --board -", input: input)
+      == refusal("line 3 of the board: --load was given twice")
+  })
+}
+
+test "a mistake in the command line is reported first, and then one in the stock list"
+    with scenarios {
+  with_tool(() => {
+    write_file("stock", "1k 1% 100ppm 1/4W x10\n2k 1% 100 x1\n")
+    expect run_command("stock --board - --temp 70..0", input: "A --ohms 1k --temp 25\n")
+      == refusal("{Mistake.temp.message} (see --help)")
+    expect run_command("stock --board -", input: "A --ohms 0\n")
+      == refusal("line 2 of the stock list: the drift has to be in ppm for each °C, such as 100ppm")
+  })
+}
