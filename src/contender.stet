@@ -14,6 +14,11 @@ import ./request { Request }
 import ./shortlist { Suggestion }
 import ./stock { Part, Stock }
 
+type Verdict =
+  | won  // It's the best so far, so another with the same error would lose.
+  | lost
+  | not_allowed  // It would have won, but passes a count or a limit as it's stocked.
+
 // The search with one grade of part to buy.
 type Trial {
   stock: read Stock,
@@ -67,7 +72,12 @@ fn Trial.try_cores(
     if @may_win(frame, tight_frame, core.span(), core.narrowest(@tightened))
         and frame.can_take(core, @limits) {
       (limits, stock) = (copy @limits, @stock)
-      frame.for_each_circuit(core, families, limits, stock, circuit => @judge(circuit))
+      frame.for_each_circuit(core, families, limits, stock, circuit => {
+        match @judge(circuit) {
+          :won | :lost => :stop
+          :not_allowed => :try_other_members
+        }
+      })
     }
   }
 }
@@ -77,14 +87,13 @@ fn Trial.may_win(self, frame: Frame, tight_frame: Frame, core: Span, tight_core:
   tight_frame.value(core).may_be_inside(@window) or frame.value(tight_core).may_be_inside(@window)
 }
 
-// Returns true if it would have won but isn't allowed, so that another with its error still may.
-fn Trial.judge(edit self, take circuit: Circuit) -> Bool {
-  upgrade = advice.best_upgrade([circuit], @grade, @error_to_beat, @request) else return false
-  if not @request.allows(circuit, @stock) { return true }
+fn Trial.judge(edit self, take circuit: Circuit) -> Verdict {
+  upgrade = advice.best_upgrade([circuit], @grade, @error_to_beat, @request) else return :lost
+  if not @request.allows(circuit, @stock) { return :not_allowed }
   @window = Span.around(@request.target, upgrade.error)
   @error_to_beat = upgrade.error
   @best = circuit
-  false
+  :won
 }
 
 // Returns the circuit, as it's stocked, that beats `larger` with the loosest grade, then with the

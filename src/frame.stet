@@ -107,16 +107,18 @@ pub fn Frame.can_take(self, core: Block, limits: Limits) -> Bool {
   @is_in_order(core, core.join()) and @can_hold(core, limits)
 }
 
+// Whether to go on to the same circuit with other members of its families.
+pub type Next = try_other_members | stop
+
 // Visits the circuits that this frame and core stand for, and that seem to keep every count and
-// rating, until `visit` returns false. They all have the same error and total, and some may be
-// rearrangements of others.
+// rating. They all have the same error and total, and some may be rearrangements of others.
 pub fn Frame.for_each_circuit(
   self,
   core: Block,
   families: Families,
   limits: Limits,
   stock: Stock,
-  visit: fn(Circuit) -> Bool,
+  visit: fn(Circuit) -> Next,
 ) {
   var frame = copy self
   _ = frame.pick_members(
@@ -124,7 +126,7 @@ pub fn Frame.for_each_circuit(
     core,
     families,
     limits,
-    (picked, own) => visit(picked.circuit(own, stock)),
+    (picked, own) => visit(picked.circuit(own, stock)) is :try_other_members,
   )
 }
 

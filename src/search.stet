@@ -93,7 +93,10 @@ fn Search.judge_waiting(edit self, families: Families, stock: Stock) {
   for candidate in batch {
     if @is_sure_to_lose(candidate) { continue }
     candidate.frame.for_each_circuit(candidate.core, families, @limits, stock, circuit => {
-      @shortlist.offer(circuit)
+      match @shortlist.offer(circuit) {
+        :outranked => :stop
+        :kept | :not_allowed | :repeated => :try_other_members
+      }
     })
 
     if @shortlist.cutoff() is some(last) { @cutoff = Cutoff.of(last, @shortlist.request) }

@@ -73,8 +73,14 @@ pub fn best_of(suggestions: [Suggestion], request: Request) -> Suggestion {
   best
 }
 
-// Returns false if the list is full of circuits that are at least as good.
-pub fn Shortlist.offer(edit self, take circuit: Circuit) -> Bool {
+// What became of a circuit that was offered.
+pub type Verdict =
+  | kept
+  | outranked    // The list is full of circuits that are at least as good.
+  | not_allowed  // It's good enough, but passes a count or a limit.
+  | repeated     // It's a rearrangement of one on the list.
+
+pub fn Shortlist.offer(edit self, take circuit: Circuit) -> Verdict {
   offered = Suggestion { error: @request.error_of(circuit), circuit }
   var place = @best.size
   while place > 0 and outranks(offered, @best[place - 1], @request) {
@@ -83,12 +89,12 @@ pub fn Shortlist.offer(edit self, take circuit: Circuit) -> Bool {
     place -= 1
   }
 
-  if place >= @length { return false }
-  if not @request.allows(offered.circuit, @stock) { return true }
-  if @best.any(kept => kept.circuit.is_rearrangement_of(offered.circuit)) { return true }
+  if place >= @length { return :outranked }
+  if not @request.allows(offered.circuit, @stock) { return :not_allowed }
+  if @best.any(kept => kept.circuit.is_rearrangement_of(offered.circuit)) { return :repeated }
   @best.insert(place, offered)
   @best.truncate(@length)
-  true
+  :kept
 }
 
 // Returns the suggestion that another has to beat to earn a place, or none if there's room for any.

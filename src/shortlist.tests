@@ -12,12 +12,13 @@ test "circuits rank by error, then by fewer parts, then by higher resistance" {
   for i in 0..4 { _ = list.offer(:resistor(ranked[(first + i * step) % 4])) }
   expect list.best.map(kept => kept.circuit.whole()) == ranked[..3]
   expect list.cutoff() is some(last) and last.error.equals(Fraction(1, 10))
+  expect list.offer(:resistor(ranked[3])) == :outranked
 }
 
 test "a rearrangement, or a circuit that isn't allowed, takes no place" {
   var list = shortlist_for_1k(2)
-  _ = list.offer(:resistor(parallel(ideal("900"), ideal("1k"))))
-  _ = list.offer(:resistor(parallel(ideal("1k"), ideal("900"))))
-  _ = list.offer(:resistor(parallel(ideal("1k"), ideal("1k"))))
+  expect list.offer(:resistor(parallel(ideal("900"), ideal("1k")))) == :kept
+  expect list.offer(:resistor(parallel(ideal("1k"), ideal("900")))) == :repeated
+  expect list.offer(:resistor(parallel(ideal("1k"), ideal("1k")))) == :not_allowed
   expect list.best.size == 1 and list.cutoff() is none
 }
