@@ -5,6 +5,7 @@ import ./estimate { Span, Supply, is_clearly_above }
 import ./family { Families }
 import ./network { Join, Network }
 import ./stock { Stock }
+import ./tree { Node, Tree }
 
 // A part from the stock's bin number `bin`, or the stand-in for a family that starts there. A
 // circuit may use `count` of it. One with no rating has an infinite one here.
@@ -17,9 +18,8 @@ pub type Block = single(Piece) | pair(Join, Piece, Piece)
 // current that it can carry when its parts are at their lowest values.
 pub data Prospect { span: Span, safe_amps: F64 }
 
-// The blocks form a binary tree by halving, with similar ones close together. The prospect of a
-// range of two or more is kept at the index where that range is split.
-pub type Catalog { pub readonly blocks: List<Block>, prospects: List<Prospect> }
+// Similar blocks are close together, so that the prospect of each node says much about its blocks.
+pub type Catalog { pub readonly blocks: List<Block>, prospects: Tree<Prospect> }
 
 // The pairs take much time and memory to index, so a search for one or two parts leaves them empty.
 pub type Catalogs {
@@ -27,10 +27,6 @@ pub type Catalogs {
   pub readonly singles: Catalog,
   pub readonly pairs: Catalog,
 }
-
-// What a catalog's spans may shrink to, once one part of each block is tightened. `pieces` has the
-// tightened span for each bin, and `ranges` is indexed as the prospects are.
-pub type Narrowest { pieces: List<Span>, ranges: List<Span> }
 
 // Indexes only what a search for up to `size` parts needs.
 pub fn Catalogs.for_size(size: Int, stock: Stock, temperatures: Temperatures) -> Catalogs {
@@ -140,6 +136,10 @@ pub fn Block.prospect(self) -> Prospect {
   Prospect { span, safe_amps }
 }
 
+fn Prospect.merged(self, other: Prospect) -> Prospect {
+  Prospect { span: @span.intersection(other.span), safe_amps: max(@safe_amps, other.safe_amps) }
+}
+
 // Returns true only if every block that this stands for overheats.
 pub fn Prospect.overheats(self, supply: Supply) -> Bool {
   is_clearly_above(supply.amps_through(@span.low), @safe_amps)
@@ -159,9 +159,8 @@ fn Catalog.of_pairs(pieces: [Piece]) -> Catalog {
 fn Catalog.of(take blocks: List<Block>) -> Catalog {
   blocks.sort_by(block => block.span().low)
   separate_by_spread(edit blocks)
-  var catalog = Catalog { prospects: blocks.map(block => block.prospect()), blocks }
-  if catalog.blocks.size > 0 { _ = catalog.summarize(0, catalog.blocks.size) }
-  catalog
+  prospects = tree.of(blocks.size, at => blocks[at].prospect(), (a, b) => a.merged(b))
+  Catalog { blocks, prospects }
 }
 
 // Takes blocks that are sorted by their low ends. Wherever a range's spreads differ by more than
@@ -186,77 +185,22 @@ fn separate_by_spread(edit blocks: [Block]) {
   separate_by_spread(edit blocks[middle..])
 }
 
-// Records the prospects of a range and of all the ranges below it, and returns the first of those.
-fn Catalog.summarize(edit self, start: Int, end: Int) -> Prospect {
-  if end - start == 1 { return @blocks[start].prospect() }
-  middle = (start + end) / 2
-  (left, right) = (@summarize(start, middle), @summarize(middle, end))
-  @prospects[middle] = Prospect {
-    span: left.span.intersection(right.span),
-    safe_amps: max(left.safe_amps, right.safe_amps),
-  }
-
-  @prospects[middle]
-}
-
-pub fn Catalog.narrowest(self, tightened: [Span]) -> Narrowest {
-  var narrowest = Narrowest {
-    pieces: tightened,
-    ranges: List.filled(@blocks.size, Span.unlimited()),
-  }
-
-  if @blocks.size > 0 { _ = narrowest.summarize(@blocks, 0, @blocks.size) }
-  narrowest
-}
-
-fn Narrowest.summarize(edit self, blocks: [Block], start: Int, end: Int) -> Span {
-  if end - start == 1 { return blocks[start].narrowest(@pieces) }
-  middle = (start + end) / 2
-  (left, right) = (@summarize(blocks, start, middle), @summarize(blocks, middle, end))
-  @ranges[middle] = left.intersection(right)
-  @ranges[middle]
-}
-
-fn Catalog.prospect_of(self, start: Int, end: Int) -> Prospect {
-  if end - start == 1 { @blocks[start].prospect() } else { @prospects[(start + end) / 2] }
-}
-
-fn Narrowest.span_of(self, blocks: [Block], start: Int, end: Int) -> Span {
-  if end - start == 1 { blocks[start].narrowest(@pieces) } else { @ranges[(start + end) / 2] }
-}
-
 // Returns the blocks whose prospects pass `may_fit`. If that refuses a prospect, it has to refuse
-// any with a wider span or fewer safe amps too.
-pub fn Catalog.matching(self, may_fit: fn(Prospect) -> Bool) -> List<Block> {
-  var found = List<Block>()
-  @collect(0, @blocks.size, edit found, (start, end) => may_fit(@prospect_of(start, end)))
-  found
+// any with a wider span or fewer safe amps too. It can look the node up in the catalog's
+// `Narrowest`.
+pub fn Catalog.matching(self, may_fit: fn(Prospect, Node) -> Bool) -> List<Block> {
+  tree.matching(@blocks, node => may_fit(@prospects.at(node, at => @blocks[at].prospect()), node))
 }
 
-// The same, but `may_fit` also gets what each prospect's span may shrink to.
-pub fn Catalog.matching_tightened(
-  self,
-  narrowest: Narrowest,
-  may_fit: fn(Prospect, Span) -> Bool,
-) -> List<Block> {
-  var found = List<Block>()
-  @collect(0, @blocks.size, edit found, (start, end) => {
-    may_fit(@prospect_of(start, end), narrowest.span_of(@blocks, start, end))
-  })
+// What a catalog's spans may shrink to, once one part of each block is tightened.
+pub type Narrowest { tightened: List<Span>, spans: Tree<Span> }
 
-  found
+// Takes the tightened span for each of the stock's bins.
+pub fn Catalog.narrowest(self, tightened: [Span]) -> Narrowest {
+  spans = tree.of(@blocks.size, at => @blocks[at].narrowest(tightened), (a, b) => a.intersection(b))
+  Narrowest { tightened, spans }
 }
 
-fn Catalog.collect(
-  self,
-  start: Int,
-  end: Int,
-  edit found: List<Block>,
-  range_may_fit: fn(Int, Int) -> Bool,
-) {
-  if start == end or not range_may_fit(start, end) { return }
-  if end - start == 1 { return found.push(@blocks[start]) }
-  middle = (start + end) / 2
-  @collect(start, middle, edit found, range_may_fit)
-  @collect(middle, end, edit found, range_may_fit)
+pub fn Narrowest.at(self, node: Node, catalog: Catalog) -> Span {
+  @spans.at(node, at => catalog.blocks[at].narrowest(@tightened))
 }

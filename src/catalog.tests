@@ -18,7 +18,7 @@ test "the index finds the same blocks as testing each one" (low: u8, width: u8, 
   supply = Supply.voltage(F64(volts) / 16.0, 5.0)
   pairs = Catalogs.for_size(4, drawer(), temperatures).pairs
   expect pairs.blocks.size == 30
-  expect pairs.matching(each => each.span.may_be_inside(window) and not each.overheats(supply))
+  expect pairs.matching((each, _) => each.span.may_be_inside(window) and not each.overheats(supply))
     == pairs.blocks.filter(
       block => block.span().may_be_inside(window) and not block.prospect().overheats(supply)
     )
@@ -29,8 +29,8 @@ test "the index finds each block that fits with one part tightened" (low: u8, wi
   tightened =
     drawer().bins.map(bin => bin.part.ohms.to_float()).map(ohms => Span { low: ohms, high: ohms })
   pairs = Catalogs.for_size(4, drawer(), temperatures).pairs
-  found =
-    pairs.matching_tightened(pairs.narrowest(tightened), (_, span) => span.may_be_inside(window))
+  narrowest = pairs.narrowest(tightened)
+  found = pairs.matching((_, node) => narrowest.at(node, pairs).may_be_inside(window))
   expect found == pairs.blocks.filter(block => block.narrowest(tightened).may_be_inside(window))
 }
 
@@ -56,5 +56,7 @@ test "a block's estimates agree with the exact rules" (choice: u8, level: u8, is
 }
 
 test "an empty stock has no blocks" {
-  expect Catalogs.for_size(4, stock.parse(""), temperatures).pairs.matching(_ => true).is_empty()
+  expect Catalogs.for_size(4, stock.parse(""), temperatures).pairs
+    .matching((_, _) => true)
+    .is_empty()
 }

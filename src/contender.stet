@@ -61,8 +61,9 @@ fn Trial.try_cores(
   families: Families,
 ) {
   tight_frame = frame.with_spans(@tightened)
-  var matching = cores.matching_tightened(narrowest, (core, tight_core) => {
-    @may_win(frame, tight_frame, core.span, tight_core) and frame.may_keep(@limits, core)
+  var matching = cores.matching((core, node) => {
+    @may_win(frame, tight_frame, core.span, narrowest.at(node, cores))
+      and frame.may_keep(@limits, core)
   })
 
   // In the catalog's order, each core would be nearer the target, and have to be judged exactly.

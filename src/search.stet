@@ -56,7 +56,8 @@ fn Search.run(edit self, catalogs: Catalogs, stock: Stock, size: PartCount) {
 
 fn Search.try_cores(edit self, frame: Frame, cores: Catalog, families: Families, stock: Stock) {
   var matching = cores.matching(
-    core => frame.value(core.span).may_be_inside(@cutoff.window) and frame.may_keep(@limits, core)
+    (core, _) => frame.value(core.span).may_be_inside(@cutoff.window)
+      and frame.may_keep(@limits, core)
   )
 
   // In the catalog's order, each batch would be nearer the target, and replace the whole shortlist.
