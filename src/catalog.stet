@@ -2,17 +2,14 @@
 // can rule out thousands of them with one test.
 import ./bounds { Temperatures }
 import ./estimate { Span, Supply, is_clearly_above }
-import ./family { Families }
-import ./network { Join, Network }
+import ./family { Families, Family }
+import ./network { Join }
 import ./stock { Stock }
 import ./tree { Node, Tree }
 
-// A part from the stock's bin number `bin`, or the stand-in for a family that starts there. A
-// circuit may use `count` of it. One with no rating has an infinite one here.
-pub data Piece { bin: u32, count: u8, span: Span, rating: F64 }
-
-// In a pair, the first piece's bin is never after the second's.
-pub type Block = single(Piece) | pair(Join, Piece, Piece)
+// One or two parts, each of which may be any member of its family. A pair's are in the stock's
+// order.
+pub type Block = single(Family) | pair(Join, Family, Family)
 
 // What a block offers, or the best of what any block in a group does. `safe_amps` is the most
 // current that it can carry when its parts are at their lowest values.
@@ -31,14 +28,14 @@ pub type Catalogs {
 // Indexes only what a search for up to `size` parts needs.
 pub fn Catalogs.for_size(size: Int, stock: Stock, temperatures: Temperatures) -> Catalogs {
   families = Families.of(stock, temperatures)
-  singles = Catalog.of(families.stand_ins.map(piece => Block.single(piece)))
+  singles = Catalog.of(families.all.map(family => Block.single(family)))
   var catalogs = Catalogs { families, singles, pairs: Catalog.of([]) }
   catalogs.extend_to(size)
   catalogs
 }
 
 pub fn Catalogs.extend_to(edit self, size: Int) {
-  if size > 2 and @pairs.blocks.is_empty() { @pairs = Catalog.of_pairs(@families.stand_ins) }
+  if size > 2 and @pairs.blocks.is_empty() { @pairs = Catalog.of_pairs(@families.all) }
 }
 
 // Returns the most parts that one of its blocks has.
@@ -52,29 +49,29 @@ pub fn Catalogs.of_size(self, size: Int) -> read Catalog {
 
 pub fn Block.span(self) -> Span {
   match self {
-    :single(piece) => piece.span
+    :single(family) => family.span
     :pair(join, first, second) => first.span.joined(join, second.span)
   }
 }
 
-// Gives each piece the span that `spans` has for its bin.
+// Gives each family the span that `spans` has for its first bin.
 pub fn Block.with_spans(self, spans: [Span]) -> Block {
   match self {
-    :single(piece) => :single(Piece { ..piece, span: spans[piece.bin] })
+    :single(family) => :single(Family { ..family, span: spans[family.first_bin] })
     :pair(join, first, second) => :pair(
       join,
-      Piece { ..first, span: spans[first.bin] },
-      Piece { ..second, span: spans[second.bin] },
+      Family { ..first, span: spans[first.first_bin] },
+      Family { ..second, span: spans[second.first_bin] },
     )
   }
 }
 
-// However one of its pieces is tightened, the block's span still covers this one.
+// However one of its parts is tightened, the block's span still covers this one.
 pub fn Block.narrowest(self, tightened: [Span]) -> Span {
   match self {
-    :single(piece) => tightened[piece.bin]
-    :pair(join, first, second) => tightened[first.bin].joined(join, second.span)
-      .intersection(first.span.joined(join, tightened[second.bin]))
+    :single(family) => tightened[family.first_bin]
+    :pair(join, first, second) => tightened[first.first_bin].joined(join, second.span)
+      .intersection(first.span.joined(join, tightened[second.first_bin]))
   }
 }
 
@@ -82,53 +79,38 @@ pub fn Block.join(self) -> Join? {
   if self is :pair(join, _, _) { join } else { none }
 }
 
-pub fn Block.network(self, stock: Stock) -> Network {
+pub fn Block.count_of(self, family: Family) -> Int {
   match self {
-    :single(piece) => :part(stock.bins[piece.bin].part)
-    :pair(join, first, second) =>
-      :joined(join, :part(stock.bins[first.bin].part), :part(stock.bins[second.bin].part))
+    :single(own) => Int(own.is_same_as(family))
+    :pair(_, first, second) => Int(first.is_same_as(family)) + Int(second.is_same_as(family))
   }
 }
 
-pub fn Block.count_from(self, bin: Size) -> Int {
+// Returns its first and last families.
+pub fn Block.ends(self) -> (Family, Family) {
   match self {
-    :single(piece) => Int(piece.bin == bin)
-    :pair(_, first, second) => Int(first.bin == bin) + Int(second.bin == bin)
-  }
-}
-
-// Returns its first and last pieces.
-pub fn Block.ends(self) -> (Piece, Piece) {
-  match self {
-    :single(piece) => (piece, piece)
+    :single(family) => (family, family)
     :pair(_, first, second) => (first, second)
   }
 }
 
-pub fn Block.bins(self) -> (Size, Size) {
+pub fn Block.first_bins(self) -> (Size, Size) {
   (first, last) = @ends()
-  (first.bin, last.bin)
-}
-
-fn Piece.overheats(self, supply: Supply) -> Bool {
-  is_clearly_above(supply.most_watts(@span), @rating)
+  (first.first_bin, last.first_bin)
 }
 
 pub fn Block.overheats(self, supply: Supply) -> Bool {
   match self {
-    :single(piece) => piece.overheats(supply)
+    :single(family) => family.overheats(supply)
     :pair(join, first, second) => first.overheats(supply.shared_with(join, second.span))
       or second.overheats(supply.shared_with(join, first.span))
   }
 }
 
-fn Piece.safe_amps(self) -> F64 { (@rating / @span.low).sqrt() }
-fn Piece.safe_volts(self) -> F64 { (@rating * @span.low).sqrt() }
-
 pub fn Block.prospect(self) -> Prospect {
   span = @span()
   safe_amps = match self {
-    :single(piece) => piece.safe_amps()
+    :single(family) => family.safe_amps()
     :pair(:series, first, second) => min(first.safe_amps(), second.safe_amps())
     :pair(:parallel, first, second) => min(first.safe_volts(), second.safe_volts()) / span.low
   }
@@ -145,10 +127,10 @@ pub fn Prospect.overheats(self, supply: Supply) -> Bool {
   is_clearly_above(supply.amps_through(@span.low), @safe_amps)
 }
 
-fn Catalog.of_pairs(pieces: [Piece]) -> Catalog {
+fn Catalog.of_pairs(families: [Family]) -> Catalog {
   var blocks = List<Block>()
-  for at, first in pieces {
-    for second in pieces[at..] {
+  for at, first in families {
+    for second in families[at..] {
       for join in Join.all { blocks.push(:pair(join, first, second)) }
     }
   }

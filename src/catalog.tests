@@ -1,3 +1,4 @@
+import ./filling
 import ./fraction { Fraction }
 import ./power { Load }
 
@@ -39,7 +40,8 @@ test "a block's estimates agree with the exact rules" (choice: u8, level: u8, is
   catalogs = Catalogs.for_size(4, stock, temperatures)
   blocks = catalogs.singles.blocks + catalogs.pairs.blocks
   block = blocks[Int(choice) % blocks.size]
-  network = block.network(stock)
+  [only] = filling.all_for(block, :current(0.0), catalogs.families) else panic("no two are alike")
+  network = only.network(stock)
   exact = Span.of(bounds.of_network(network, temperatures))
   expect block.span().may_be_inside(exact) and exact.may_be_inside(block.span())
 
@@ -52,6 +54,7 @@ test "a block's estimates agree with the exact rules" (choice: u8, level: u8, is
 
   is_safe = power.worst_heat(network, load, temperatures).all(heat => heat.is_within_rating())
   expect block.overheats(Supply.of(load)) == not is_safe
+  expect filling.all_for(block, Supply.of(load), catalogs.families).is_empty() == not is_safe
   expect not (is_safe and block.prospect().overheats(Supply.of(load)))
 }
 

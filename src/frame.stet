@@ -3,7 +3,8 @@
 import ./catalog { Block, Catalogs, Prospect }
 import ./estimate { Span, Supply }
 import ./family { Families }
-import ./network { Circuit, Join, Network }
+import ./filling { Filling, Next }
+import ./network { Circuit, Join }
 import ./request { PartCount, Request, Target }
 import ./stock { Stock }
 
@@ -49,19 +50,25 @@ pub fn Frame.value(self, core: Span) -> Span {
   }
 }
 
-// Gives each of its pieces the span that `spans` has for its bin.
+// Gives each of its families the span that `spans` has for its first bin.
 pub fn Frame.with_spans(self, spans: [Span]) -> Frame {
   Frame { layers: @layers.map(layer => Layer { ..layer, block: layer.block.with_spans(spans) }) }
+}
+
+// Takes the supply that reaches this layer, and the span of all that's inside it. Returns what its
+// own block gets, and what goes on inside.
+inline fn Layer.split(self, supply: Supply, inside: Span) -> (Supply, Supply) {
+  join = @link.join()
+  (supply.shared_with(join, inside), supply.shared_with(join, @block.span()))
 }
 
 // Returns the supply that reaches the core, or none if one of the frame's own parts overheats.
 fn Frame.supply_to(self, core: Span, load: Supply) -> Supply? {
   var supply = load
   for depth, layer in @layers {
-    join = layer.link.join()
-    inside = span_around(@layers[depth + 1..], core)
-    if layer.block.overheats(supply.shared_with(join, inside)) { return none }
-    supply = supply.shared_with(join, layer.block.span())
+    (own, onward) = layer.split(supply, span_around(@layers[depth + 1..], core))
+    if layer.block.overheats(own) { return none }
+    supply = onward
   }
 
   supply
@@ -70,8 +77,8 @@ fn Frame.supply_to(self, core: Span, load: Supply) -> Supply? {
 fn has_stock_for(block: Block, layers: [Layer]) -> Bool {
   (first, last) = block.ends()
   [first, last].all(
-    piece => block.count_from(piece.bin) + layers.sum(layer => layer.block.count_from(piece.bin))
-      <= piece.count
+    family => block.count_of(family) + layers.sum(layer => layer.block.count_of(family))
+      <= family.count
   )
 }
 
@@ -82,10 +89,11 @@ fn Frame.is_in_order(self, block: Block, join: Join?) -> Bool {
   innermost = @layers.last() else return true
   :joined(outer_join) = innermost.link else return true
   match innermost.block {
-    :single(piece) => (join else outer_join) != outer_join or piece.bin <= block.bins().0
+    :single(family) =>
+      (join else outer_join) != outer_join or family.first_bin <= block.first_bins().0
 
     // A pair that's joined as its frame is can be written as two single layers instead.
-    :pair(_, _, _) => join != outer_join and innermost.block.bins() <= block.bins()
+    :pair(_, _, _) => join != outer_join and innermost.block.first_bins() <= block.first_bins()
   }
 }
 
@@ -96,19 +104,12 @@ pub fn Frame.may_keep(self, limits: Limits, core: Prospect) -> Bool {
   @supply_to(core.span, load) is some(supply) and not core.overheats(supply)
 }
 
-// Whether `core` is in stock here, and seems to keep every rating.
-fn Frame.can_hold(self, core: Block, limits: Limits) -> Bool {
-  if not has_stock_for(core, @layers) { return false }
+// Whether `core` is in order and in stock here, and seems to keep every rating.
+pub fn Frame.can_take(self, core: Block, limits: Limits) -> Bool {
+  if not @is_in_order(core, core.join()) or not has_stock_for(core, @layers) { return false }
   load = limits.load else return true
   @supply_to(core.span(), load) is some(supply) and not core.overheats(supply)
 }
-
-pub fn Frame.can_take(self, core: Block, limits: Limits) -> Bool {
-  @is_in_order(core, core.join()) and @can_hold(core, limits)
-}
-
-// Whether to go on to the same circuit with other members of its families.
-pub type Next = try_other_members | stop
 
 // Visits the circuits that this frame and core stand for, and that seem to keep every count and
 // rating. They all have the same error and total, and some may be rearrangements of others.
@@ -120,48 +121,31 @@ pub fn Frame.for_each_circuit(
   stock: Stock,
   visit: fn(Circuit) -> Next,
 ) {
-  var frame = copy self
-  _ = frame.pick_members(
-    0,
-    core,
-    families,
-    limits,
-    (picked, own) => visit(picked.circuit(own, stock)) is :try_other_members,
-  )
+  filling.for_each_pick(@fillings(core, families, limits), picked => visit(@circuit(picked, stock)))
 }
 
-// Picks members for the layer at `depth` and all that's inside it. Returns false once `visit` has.
-fn Frame.pick_members(
-  edit self,
-  depth: Int,
-  core: Block,
-  families: Families,
-  limits: Limits,
-  visit: fn(Frame, Block) -> Bool,
-) -> Bool {
-  layer = @layers.get(depth)
-    else return families.members_of(core).all(own => not @can_hold(own, limits) or visit(self, own))
+// Returns the ways to fill each layer's block, and then the core.
+fn Frame.fillings(self, core: Block, families: Families, limits: Limits) -> List<List<Filling>> {
+  var supply = limits.load else Supply.current(0.0), choices = List<List<Filling>>()
+  for depth, layer in @layers {
+    (own, onward) = layer.split(supply, span_around(@layers[depth + 1..], core.span()))
+    var ways = filling.all_for(layer.block, own, families)
 
-  // A divider's legs are walked from the stock's end, as in `for_each`.
-  var members = families.members_of(layer.block)
-  if layer.link is not :joined(_) { members.reverse() }
-  for own in members {
-    @layers[depth].block = own
-    if not has_stock_for(own, @layers[..depth]) or not @may_keep(limits, core.prospect()) {
-      continue
-    }
-
-    if not @pick_members(depth + 1, core, families, limits, visit) { return false }
+    // A divider's legs are walked from the stock's end, as in `for_each`.
+    if layer.link is not :joined(_) { ways.reverse() }
+    choices.push(ways)
+    supply = onward
   }
 
-  @layers[depth] = layer
-  true
+  choices.push(filling.all_for(core, supply, families))
+  choices
 }
 
-fn Frame.circuit(self, core: Block, stock: Stock) -> Circuit {
-  var inside = core.network(stock)
-  for layer in reverse @layers {
-    own = layer.block.network(stock)
+// Takes a filling for each layer, and then one for the core.
+fn Frame.circuit(self, fillings: [Filling], stock: Stock) -> Circuit {
+  var inside = fillings[@layers.size].network(stock)
+  for depth, layer in reverse @layers {
+    own = fillings[depth].network(stock)
     match layer.link {
       :joined(join) => inside = :joined(join, own, inside)
       :top_leg => return :divider(own, inside)

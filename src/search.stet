@@ -83,7 +83,7 @@ fn Search.is_sure_to_lose(self, candidate: Candidate) -> Bool {
 }
 
 fn Search.has_part_that_may_win(self, block: Block) -> Bool {
-  (first, last) = block.bins()
+  (first, last) = block.first_bins()
   [first, last].any(bin => @cutoff.can_be_beaten_with(@least_swings[bin]))
 }
 
