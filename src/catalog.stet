@@ -16,35 +16,43 @@ pub type Block = single(Family) | pair(Join, Family, Family)
 pub data Prospect { span: Span, safe_amps: F64 }
 
 // Similar blocks are close together, so that the prospect of each node says much about its blocks.
-pub type Catalog { pub readonly blocks: List<Block>, prospects: Tree<Prospect> }
+pub type Catalog {
+  pub readonly block_size: Int,
+  pub readonly blocks: List<Block>,
+  prospects: Tree<Prospect>,
+}
 
-// The pairs take much time and memory to index, so a search for one or two parts leaves them empty.
+// The pairs take much time and memory to index, so a search for one or two parts does without.
 pub type Catalogs {
   pub readonly families: Families,
   pub readonly singles: Catalog,
-  pub readonly pairs: Catalog,
+  pairs: Catalog?,
 }
 
 // Indexes only what a search for up to `size` parts needs.
 pub fn Catalogs.for_size(size: Int, stock: Stock, temperatures: Temperatures) -> Catalogs {
   families = Families.of(stock, temperatures)
-  singles = Catalog.of(families.all.map(family => Block.single(family)))
-  var catalogs = Catalogs { families, singles, pairs: Catalog.of([]) }
+  singles = Catalog.of(1, families.all.map(family => Block.single(family)))
+  var catalogs = Catalogs { families, singles, pairs: none }
   catalogs.extend_to(size)
   catalogs
 }
 
 pub fn Catalogs.extend_to(edit self, size: Int) {
-  if size > 2 and @pairs.blocks.is_empty() { @pairs = Catalog.of_pairs(@families.all) }
+  if size > 2 and @pairs is none { @pairs = Catalog.of_pairs(@families.all) }
 }
 
-// Returns the most parts that one of its blocks has.
-pub fn Catalogs.largest_size(self) -> Int {
-  if @pairs.blocks.is_empty() { 1 } else { 2 }
+// Returns the catalog of the blocks that have `size` parts, if there is one.
+pub fn Catalogs.of_size(self, size: Int) -> read Catalog? {
+  match size {
+    1 => @singles
+    2 => @pairs
+    else => none
+  }
 }
 
-pub fn Catalogs.of_size(self, size: Int) -> read Catalog {
-  if size == 1 { @singles } else { @pairs }
+pub fn Catalogs.all_pairs(self) -> read Catalog {
+  @of_size(2) else panic("the catalogs were extended to more than two parts")
 }
 
 pub fn Block.span(self) -> Span {
@@ -135,14 +143,14 @@ fn Catalog.of_pairs(families: [Family]) -> Catalog {
     }
   }
 
-  Catalog.of(blocks)
+  Catalog.of(2, blocks)
 }
 
-fn Catalog.of(take blocks: List<Block>) -> Catalog {
+fn Catalog.of(block_size: Int, take blocks: List<Block>) -> Catalog {
   blocks.sort_by(block => block.span().low)
   separate_by_spread(edit blocks)
   prospects = tree.of(blocks.size, at => blocks[at].prospect(), (a, b) => a.merged(b))
-  Catalog { blocks, prospects }
+  Catalog { block_size, blocks, prospects }
 }
 
 // Takes blocks that are sorted by their low ends. Wherever a range's spreads differ by more than

@@ -17,7 +17,7 @@ fn drawer() -> Stock {
 test "the index finds the same blocks as testing each one" (low: u8, width: u8, volts: u8) {
   window = Span { low: F64(low), high: F64(low) + F64(width) }
   supply = Supply.voltage(F64(volts) / 16.0, 5.0)
-  pairs = Catalogs.for_size(4, drawer(), temperatures).pairs
+  pairs = Catalogs.for_size(4, drawer(), temperatures).all_pairs()
   expect pairs.blocks.size == 30
   expect pairs.matching((each, _) => each.span.may_be_inside(window) and not each.overheats(supply))
     == pairs.blocks.filter(
@@ -29,7 +29,7 @@ test "the index finds each block that fits with one part tightened" (low: u8, wi
   window = Span { low: F64(low), high: F64(low) + F64(width) }
   tightened =
     drawer().bins.map(bin => bin.part.ohms.to_float()).map(ohms => Span { low: ohms, high: ohms })
-  pairs = Catalogs.for_size(4, drawer(), temperatures).pairs
+  pairs = Catalogs.for_size(4, drawer(), temperatures).all_pairs()
   narrowest = pairs.narrowest(tightened)
   found = pairs.matching((_, node) => narrowest.at(node, pairs).may_be_inside(window))
   expect found == pairs.blocks.filter(block => block.narrowest(tightened).may_be_inside(window))
@@ -38,7 +38,7 @@ test "the index finds each block that fits with one part tightened" (low: u8, wi
 test "a block's estimates agree with the exact rules" (choice: u8, level: u8, is_voltage: Bool) {
   stock = drawer()
   catalogs = Catalogs.for_size(4, stock, temperatures)
-  blocks = catalogs.singles.blocks + catalogs.pairs.blocks
+  blocks = catalogs.singles.blocks + catalogs.all_pairs().blocks
   block = blocks[Int(choice) % blocks.size]
   [only] = filling.all_for(block, :current(0.0), catalogs.families) else panic("no two are alike")
   network = only.network(stock)
@@ -59,7 +59,8 @@ test "a block's estimates agree with the exact rules" (choice: u8, level: u8, is
 }
 
 test "an empty stock has no blocks" {
-  expect Catalogs.for_size(4, stock.parse(""), temperatures).pairs
+  expect Catalogs.for_size(4, stock.parse(""), temperatures)
+    .all_pairs()
     .matching((_, _) => true)
     .is_empty()
 }

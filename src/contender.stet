@@ -45,9 +45,9 @@ fn Trial.new(grade: Fraction, error_to_beat: Fraction, stock: Stock, request: Re
 fn Trial.run(edit self, catalogs: Catalogs, most_parts: Int) {
   var narrowest_by_size = Map<Int, Narrowest>()
   for size in 1..=most_parts {
-    frame.for_each(size, @request.target, catalogs, (frame, core_size) => {
-      cores = catalogs.of_size(core_size)
-      narrowest = narrowest_by_size.get_or_insert_by(core_size, () => cores.narrowest(@tightened))
+    frame.for_each(size, @request.target, catalogs, (frame, cores) => {
+      narrowest =
+        narrowest_by_size.get_or_insert_by(cores.block_size, () => cores.narrowest(@tightened))
       @try_cores(frame, cores, narrowest, catalogs.families)
     })
   }

@@ -1,6 +1,6 @@
 // A circuit of up to four parts is always a core block with up to two more blocks joined around it.
 // A frame is such a circuit with its core still to be chosen.
-import ./catalog { Block, Catalogs, Prospect }
+import ./catalog { Block, Catalog, Catalogs, Prospect }
 import ./estimate { Span, Supply }
 import ./family { Families }
 import ./filling { Filling, Next }
@@ -156,8 +156,8 @@ fn Frame.circuit(self, fillings: [Filling], stock: Stock) -> Circuit {
   :resistor(inside)
 }
 
-// Visits each frame of the circuits that have `size` parts, with how many of those its core has.
-pub fn for_each(size: PartCount, target: Target, catalogs: Catalogs, visit: fn(Frame, Int)) {
+// Visits each frame of the circuits that have `size` parts, with the catalog of its cores.
+pub fn for_each(size: PartCount, target: Target, catalogs: Catalogs, visit: fn(Frame, Catalog)) {
   var frame = Frame {}
   if target is :resistance(_) { return frame.fill(size, catalogs, visit) }
 
@@ -173,15 +173,15 @@ pub fn for_each(size: PartCount, target: Target, catalogs: Catalogs, visit: fn(F
   }
 
   if size == 4 {
-    for pair in reverse catalogs.pairs.blocks {
+    for pair in reverse catalogs.all_pairs().blocks {
       frame.fill_inside(:top_leg, pair, 2, catalogs, visit)
     }
   }
 }
 
 // Visits the frames for every network of `size` parts inside this one.
-fn Frame.fill(edit self, size: Int, catalogs: Catalogs, visit: fn(Frame, Int)) {
-  if size <= catalogs.largest_size() { return visit(self, size) }
+fn Frame.fill(edit self, size: Int, catalogs: Catalogs, visit: fn(Frame, Catalog)) {
+  if catalogs.of_size(size) is some(cores) { return visit(self, cores) }
 
   for join in Join.all {
     for single in catalogs.singles.blocks {
@@ -191,7 +191,7 @@ fn Frame.fill(edit self, size: Int, catalogs: Catalogs, visit: fn(Frame, Int)) {
     }
 
     if size == 4 {
-      for pair in catalogs.pairs.blocks {
+      for pair in catalogs.all_pairs().blocks {
         if pair.join() != join { @fill_inside(:joined(join), pair, 2, catalogs, visit) }
       }
     }
@@ -204,7 +204,7 @@ fn Frame.fill_inside(
   block: Block,
   size: Int,
   catalogs: Catalogs,
-  visit: fn(Frame, Int),
+  visit: fn(Frame, Catalog),
 ) {
   if not has_stock_for(block, @layers) { return }
   @layers.push(Layer { link, block })

@@ -47,8 +47,8 @@ fn Search.new(take shortlist: Shortlist, take first_cutoff: Cutoff) -> Search {
 
 fn Search.run(edit self, catalogs: Catalogs, stock: Stock, size: PartCount) {
   target = copy @shortlist.request.target
-  frame.for_each(size, target, catalogs, (frame, core_size) => {
-    @try_cores(frame, catalogs.of_size(core_size), catalogs.families, stock)
+  frame.for_each(size, target, catalogs, (frame, cores) => {
+    @try_cores(frame, cores, catalogs.families, stock)
   })
 
   @judge_waiting(catalogs.families, stock)
