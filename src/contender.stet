@@ -1,18 +1,15 @@
-// Finds the smaller circuit that's the most worth tightening to beat a larger one. It walks the
-// same frames as the search does, so a circuit's parts come in the same order. Its value is
+// Finds the smaller circuit that's the most worth tightening to beat a larger one. Its value is
 // estimated with a part tightened, but its total and its power are estimated as it's stocked.
-import random
 import ./advice
 import ./bounds
-import ./catalog { Catalog, Catalogs, Narrowest }
+import ./catalog { Catalog, Narrowest }
 import ./estimate { Span }
-import ./family { Families }
 import ./fraction { Fraction }
-import ./frame { Frame, Limits }
+import ./frame { Frame }
 import ./network { Circuit }
-import ./request { Request }
 import ./shortlist { Suggestion }
-import ./stock { Part, Stock }
+import ./space { Space }
+import ./stock { Part }
 
 type Verdict =
   | won  // It's the best so far, so another with the same error would lose.
@@ -21,9 +18,7 @@ type Verdict =
 
 // The search with one grade of part to buy.
 type Trial {
-  stock: read Stock,
-  request: read Request,
-  limits: Limits,
+  space: read Space,
   grade: Fraction,
   tightened: List<Span>,  // One for each of the stock's bins.
   error_to_beat: Fraction,
@@ -31,55 +26,42 @@ type Trial {
   best: Circuit? = none,
 }
 
-fn Trial.new(grade: Fraction, error_to_beat: Fraction, stock: Stock, request: Request) -> Trial {
-  tightened = stock.bins.map(bin => {
+fn Trial.new(grade: Fraction, error_to_beat: Fraction, space: Space) -> Trial {
+  tightened = space.stock.bins.map(bin => {
     tolerance = if grade.is_below(bin.part.tolerance) { grade } else { bin.part.tolerance }
-    Span.of(bounds.of_part(Part { ..bin.part, tolerance }, request.temperatures))
+    Span.of(bounds.of_part(Part { ..bin.part, tolerance }, space.request.temperatures))
   })
 
-  window = Span.around(request.target, error_to_beat)
-  Trial { stock, request, limits: Limits.of(request), grade, tightened, error_to_beat, window }
+  window = Span.around(space.request.target, error_to_beat)
+  Trial { space, grade, tightened, error_to_beat, window }
 }
 
 // Smaller circuits come first, so they keep their place in a tie.
-fn Trial.run(edit self, catalogs: Catalogs, most_parts: Int) {
+fn Trial.run(edit self, most_parts: Int) {
+  space = @space
   var narrowest_by_size = Map<Int, Narrowest>()
   for size in 1..=most_parts {
-    frame.for_each(size, @request.target, catalogs, (frame, cores) => {
+    space.for_each_frame(size, (frame, catalog) => {
       narrowest =
-        narrowest_by_size.get_or_insert_by(cores.block_size, () => cores.narrowest(@tightened))
-      @try_cores(frame, cores, narrowest, catalogs.families)
+        narrowest_by_size.get_or_insert_by(catalog.block_size, () => catalog.narrowest(@tightened))
+      @try_frame(frame, catalog, narrowest)
     })
   }
 }
 
-fn Trial.try_cores(
-  edit self,
-  frame: Frame,
-  cores: Catalog,
-  narrowest: Narrowest,
-  families: Families,
-) {
-  tight_frame = frame.with_spans(@tightened)
-  var matching = cores.matching((core, node) => {
-    @may_win(frame, tight_frame, core.span, narrowest.at(node, cores))
-      and frame.may_keep(@limits, core)
+fn Trial.try_frame(edit self, frame: Frame, catalog: Catalog, narrowest: Narrowest) {
+  (space, tight_frame) = (@space, frame.with_spans(@tightened))
+  cores = space.cores_for(frame, catalog, 0, (core, node) => {
+    @may_win(frame, tight_frame, core, narrowest.at(node, catalog))
   })
 
-  // In the catalog's order, each core would be nearer the target, and have to be judged exactly.
-  var rng = random.new(0)
-  rng.shuffle(edit matching)
-  for core in matching {
-    if @may_win(frame, tight_frame, core.span(), core.narrowest(@tightened))
-        and frame.can_take(core, @limits) {
-      (limits, stock) = (copy @limits, @stock)
-      frame.for_each_circuit(core, families, limits, stock, circuit => {
-        match @judge(circuit) {
-          :won | :lost => :stop
-          :not_allowed => :try_other_members
-        }
-      })
-    }
+  for core in cores {
+    // Each win narrows the window, which may rule out the cores that follow it.
+    if not @may_win(frame, tight_frame, core.span(), core.narrowest(@tightened)) { continue }
+    space.for_each_circuit(frame, core, circuit => match @judge(circuit) {
+      :won | :lost => :stop
+      :not_allowed => :try_other_members
+    })
   }
 }
 
@@ -89,9 +71,9 @@ fn Trial.may_win(self, frame: Frame, tight_frame: Frame, core: Span, tight_core:
 }
 
 fn Trial.judge(edit self, take circuit: Circuit) -> Verdict {
-  upgrade = advice.best_upgrade([circuit], @grade, @error_to_beat, @request) else return :lost
-  if not @request.allows(circuit, @stock) { return :not_allowed }
-  @window = Span.around(@request.target, upgrade.error)
+  upgrade = advice.best_upgrade([circuit], @grade, @error_to_beat, @space.request) else return :lost
+  if not @space.request.allows(circuit, @space.stock) { return :not_allowed }
+  @window = Span.around(@space.request.target, upgrade.error)
   @error_to_beat = upgrade.error
   @best = circuit
   :won
@@ -99,11 +81,11 @@ fn Trial.judge(edit self, take circuit: Circuit) -> Verdict {
 
 // Returns the circuit, as it's stocked, that beats `larger` with the loosest grade, then with the
 // least error, and then with the fewest parts.
-pub fn find(larger: Suggestion, catalogs: Catalogs, stock: Stock, request: Request) -> Circuit? {
+pub fn find(larger: Suggestion, space: Space) -> Circuit? {
   for grade in advice.grades {
-    if not stock.bins.any(bin => grade.is_below(bin.part.tolerance)) { continue }
-    var trial = Trial(grade, larger.error, stock, request)
-    trial.run(catalogs, larger.circuit.parts().size - 1)
+    if not space.stock.bins.any(bin => grade.is_below(bin.part.tolerance)) { continue }
+    var trial = Trial(grade, larger.error, space)
+    trial.run(larger.circuit.parts().size - 1)
     if trial.best is some(circuit) { return circuit }
   }
 

@@ -1,13 +1,14 @@
 import ./helpers { one, request_for, series }
 import ./power { Load }
+import ./request { Request }
 
 // Returns the contender against four parts that have `error`, for 1k at 25 °C.
 fn contender_in(lines: [Text], error: Fraction, load: Load? = none) -> Circuit? {
   drawer = stock.parse(lines.join("\n"))
   request = Request { ..request_for(:resistance(Fraction(1000))), load }
-  catalogs = Catalogs.for_size(4, drawer, request.temperatures)
+  space = Space(drawer, request, 4)
   half = series(one("250 1% 0ppm"), one("250 1% 0ppm"))
-  find(Suggestion { circuit: :resistor(series(half, half)), error }, catalogs, drawer, request)
+  find(Suggestion { circuit: :resistor(series(half, half)), error }, space)
 }
 
 test "a tie with the larger circuit is no win, but one that floats can't see is" {

@@ -3,7 +3,7 @@
 import ./catalog { Block, Catalog, Catalogs, Prospect }
 import ./estimate { Span, Supply }
 import ./family { Families }
-import ./filling { Filling, Next }
+import ./filling { Filling }
 import ./network { Circuit, Join }
 import ./request { PartCount, Request, Target }
 import ./stock { Stock }
@@ -111,21 +111,13 @@ pub fn Frame.can_take(self, core: Block, limits: Limits) -> Bool {
   @supply_to(core.span(), load) is some(supply) and not core.overheats(supply)
 }
 
-// Visits the circuits that this frame and core stand for, and that seem to keep every count and
-// rating. They all have the same error and total, and some may be rearrangements of others.
-pub fn Frame.for_each_circuit(
+// Returns the ways to fill each layer's block, and then the core.
+pub fn Frame.fillings(
   self,
   core: Block,
   families: Families,
   limits: Limits,
-  stock: Stock,
-  visit: fn(Circuit) -> Next,
-) {
-  filling.for_each_pick(@fillings(core, families, limits), picked => visit(@circuit(picked, stock)))
-}
-
-// Returns the ways to fill each layer's block, and then the core.
-fn Frame.fillings(self, core: Block, families: Families, limits: Limits) -> List<List<Filling>> {
+) -> List<List<Filling>> {
   var supply = limits.load else Supply.current(0.0), choices = List<List<Filling>>()
   for depth, layer in @layers {
     (own, onward) = layer.split(supply, span_around(@layers[depth + 1..], core.span()))
@@ -142,7 +134,7 @@ fn Frame.fillings(self, core: Block, families: Families, limits: Limits) -> List
 }
 
 // Takes a filling for each layer, and then one for the core.
-fn Frame.circuit(self, fillings: [Filling], stock: Stock) -> Circuit {
+pub fn Frame.circuit(self, fillings: [Filling], stock: Stock) -> Circuit {
   var inside = fillings[@layers.size].network(stock)
   for depth, layer in reverse @layers {
     own = fillings[depth].network(stock)

@@ -34,8 +34,8 @@ pub spec fn has_no_repeats(suggestions: [Suggestion]) -> Bool {
 }
 
 pub type Shortlist {
-  pub readonly stock: Stock,
-  pub readonly request: Request,
+  pub readonly stock: read Stock,
+  pub readonly request: read Request,
   length: Length,
   pub readonly best: List<Suggestion>,  // The best comes first.
 }
@@ -43,7 +43,7 @@ pub type Shortlist {
   claim is_ranked(@best)
   claim has_no_repeats(@best)
 
-pub fn Shortlist.new(take stock: Stock, take request: Request, length: Length) -> Shortlist {
+pub fn Shortlist.new(stock: Stock, request: Request, length: Length) -> Shortlist {
   Shortlist { stock, request, length, best: [] }
 }
 
