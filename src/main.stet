@@ -49,10 +49,7 @@ fn answer_target(options: Options) -> Answer {
   }
 
   findings = search.find(stock, request, options.top else 5)
-  Answer {
-    report: report.write(findings, stock, request),
-    is_met: report.meets_target(findings, request),
-  }
+  Answer { report: report.write(findings, stock, request), is_met: findings.meets_target(request) }
 }
 
 fn answer_board(options: Options) -> Answer {

@@ -8,7 +8,7 @@ import ./network { Circuit }
 import ./plan { Copies, Outcome, Pick, Plan }
 import ./power { Heat }
 import ./request { Request, Target }
-import ./search { Findings }
+import ./search { Comparison, Findings }
 import ./shortlist { Suggestion }
 import ./stock { Stock }
 import ./units { Precision, exact_or_about }
@@ -95,16 +95,11 @@ fn table_of_sizes(best_of_each_size: [Suggestion], stock: Stock, request: Reques
   "The best of each size:\n{indented(lines)}"
 }
 
-fn comparison(
-  smaller: Suggestion,
-  larger: Suggestion,
-  contenders: [Circuit],
-  stock: Stock,
-  request: Request,
-) -> List<Text> {
+fn comparison_lines(comparison: Comparison, stock: Stock) -> List<Text> {
+  (smaller, larger) = (comparison.smaller, comparison.larger)
   step = "From {size_text(smaller.circuit)} to {larger.circuit.parts().size}"
   (before, after) = (error_text(smaller.error), error_text(larger.error))
-  match advice.compare(smaller, larger, contenders, stock, request) {
+  match comparison.advice {
     :use_tighter_stock => [
       "{step}: a tighter part from your stock wins, with {before} against {after}.",
     ]
@@ -127,21 +122,6 @@ fn comparison(
   }
 }
 
-fn comparisons(findings: Findings, stock: Stock, request: Request) -> Text {
-  by_size = findings.best_of_each_size
-  var lines = List<Text>()
-  for i in 1..by_size.size {
-    smaller = shortlist.best_of(by_size[..i], request)
-    lines.append(comparison(smaller, by_size[i], findings.contenders, stock, request))
-  }
-
-  "A tighter part, or another part?\n{indented(lines)}"
-}
-
-pub fn meets_target(findings: Findings, request: Request) -> Bool {
-  findings.best.any(suggestion => request.is_met_by(suggestion.circuit))
-}
-
 pub fn write(findings: Findings, stock: Stock, request: Request) -> Text {
   var sections: List<Text> = [heading(request)]
   if findings.best.is_empty() {
@@ -149,7 +129,7 @@ pub fn write(findings: Findings, stock: Stock, request: Request) -> Text {
     return sections.join("\n")
   }
 
-  if not meets_target(findings, request) {
+  if not findings.meets_target(request) {
     sections.push("Nothing meets the target. These come closest.\n")
   }
 
@@ -157,9 +137,12 @@ pub fn write(findings: Findings, stock: Stock, request: Request) -> Text {
     sections.push("{index + 1}. {entry(suggestion, stock, request)}")
   }
 
-  by_size = findings.best_of_each_size
-  sections.push(table_of_sizes(by_size, stock, request))
-  if by_size.size > 1 { sections.push(comparisons(findings, stock, request)) }
+  sections.push(table_of_sizes(findings.best_of_each_size, stock, request))
+  compared = findings.comparisons.flat_map(comparison => comparison_lines(comparison, stock))
+  if not compared.is_empty() {
+    sections.push("A tighter part, or another part?\n{indented(compared)}")
+  }
+
   sections.join("\n")
 }
 

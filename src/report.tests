@@ -215,7 +215,7 @@ fn expect_faithful(stock: Stock, request: Request, length: Length) {
   best = findings.best.map(each => model.figures_of(each.circuit, request))
   by_size = findings.best_of_each_size.map(each => model.figures_of(each.circuit, request))
   is_met = best.any(figures => expected_verdict(figures, request) == "meets")
-  expect meets_target(findings, request) == is_met
+  expect findings.meets_target(request) == is_met
 
   text = write(findings, stock, request)
   var sections = text.trim_suffix("\n").split_text("\n\n").map(section => section)

@@ -1,5 +1,6 @@
 // Finds the best circuits of each size. For every frame, it asks the catalog for the cores that
 // could beat the shortlist's cutoff, so n families of parts take about n² log n steps and not n⁴.
+import ./advice { Advice }
 import ./catalog { Block }
 import ./contender
 import ./cutoff { Cutoff }
@@ -16,10 +17,17 @@ import ./stock { Stock }
 // then judged first, which usually brings the cutoff below most of the others.
 const batch_size = 1024
 
+// The best circuit of one size is `larger`, and `smaller` is the best of all that have fewer parts.
+pub data Comparison { smaller: Suggestion, larger: Suggestion, advice: Advice }
+
 pub data Findings {
   best: List<Suggestion>,
   best_of_each_size: List<Suggestion>,  // The smallest comes first. A size may be missing.
-  contenders: List<Circuit>,            // These are the most worth tightening to beat one of those.
+  comparisons: List<Comparison>,        // One for each of those after the first.
+}
+
+pub fn Findings.meets_target(self, request: Request) -> Bool {
+  @best.any(suggestion => request.is_met_by(suggestion.circuit))
 }
 
 data Candidate { frame: Frame, core: Block, value: Span }
@@ -92,18 +100,25 @@ fn Search.judge_waiting(edit self) {
   }
 }
 
-// A part to buy is only weighed against a size that beats all the smaller ones as they're stocked.
-fn find_contenders(best_of_each_size: [Suggestion], space: Space) -> List<Circuit> {
-  var contenders = List<Circuit>()
-  for i in 1..best_of_each_size.size {
-    (smaller, larger) =
-      (shortlist.best_of(best_of_each_size[..i], space.request), best_of_each_size[i])
+fn compare_sizes(by_size: [Suggestion], space: Space) -> List<Comparison> {
+  var pairs = List<(Suggestion, Suggestion)>(), contenders = List<Circuit>()
+  for i in 1..by_size.size {
+    (smaller, larger) = (shortlist.best_of(by_size[..i], space.request), by_size[i])
+
+    // A part to buy is only weighed against a size that beats all the smaller ones as they're
+    // stocked.
     if larger.error.is_below(smaller.error) and contender.find(larger, space) is some(circuit) {
       contenders.push(circuit)
     }
+
+    pairs.push((smaller, larger))
   }
 
-  contenders
+  pairs.map(((smaller, larger)) => Comparison {
+    smaller,
+    larger,
+    advice: advice.compare(smaller, larger, contenders, space.stock, space.request),
+  })
 }
 
 // Finds the best `length` circuits.
@@ -122,8 +137,8 @@ pub fn find(stock: Stock, request: Request, length: Length) -> Findings {
     if search.shortlist.best.first() is some(best) { best_of_each_size.push(best) }
   }
 
-  contenders = find_contenders(best_of_each_size, space)
-  Findings { best: overall.best, best_of_each_size, contenders }
+  comparisons = compare_sizes(best_of_each_size, space)
+  Findings { best: overall.best, best_of_each_size, comparisons }
 }
 
 // Of the circuits that meet the target, finds the best of those with the fewest parts.
