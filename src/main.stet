@@ -7,6 +7,7 @@ import cli
 import io
 import system
 import ./board { Entry }
+import ./board_report
 import ./bounds
 import ./options { Mistake, Options, Terms }
 import ./plan
@@ -59,7 +60,7 @@ fn answer_board(options: Options) -> Answer {
   entries = read_board(options.board?.path(), defaults, stock)
   copies = options.copies else 1
   made = plan.make(entries, stock, copies, share)
-  Answer { report: report.write_board(made, entries, stock, copies), is_met: made.is_complete() }
+  Answer { report: board_report.write(made, entries, stock, copies), is_met: made.is_complete() }
 }
 
 fn main() -> u8 {

@@ -1,8 +1,8 @@
 // These tests read every line of the report, and hold it against the request and the model.
 import ./bounds { Bounds }
+import ./fraction { Fraction }
 import ./helpers {
-  Count, Drive, Kind, Lookalike, Need, Percent, Wish, at_25, board_of, request_for, request_of,
-  stock_list, stock_of,
+  Count, Drive, Kind, Lookalike, Wish, at_25, request_for, request_of, stock_list, stock_of,
 }
 import ./model { Figures }
 import ./reader { Bench, read_number }
@@ -25,7 +25,7 @@ fn blanks(line: Str, pattern: Str) -> List<Text>? {
   if rest.is_empty() { found } else { none }
 }
 
-fn read(line: Str, pattern: Str) -> List<Text> {
+pub fn read(line: Str, pattern: Str) -> List<Text> {
   blanks(line, pattern) else panic("expected {pattern}, but got {line}")
 }
 
@@ -35,7 +35,7 @@ fn is_just_below(a: Fraction?, b: Fraction?) -> Bool {
   low.is_at_most(high) and high.is_at_most(low.times(Fraction(100_001, 100_000)))
 }
 
-fn shows_error(text: Str, error: Fraction) -> Bool {
+pub fn shows_error(text: Str, error: Fraction) -> Bool {
   is_just_below(error, units.parse_percent(text))
 }
 
@@ -130,7 +130,7 @@ fn shows_heat(line: Str, part: Part, watts: Fraction, bench: Bench) -> Bool {
   bench.part_named(words[0]) == part and is_just_below(watts, most)
 }
 
-fn expect_entry(section: Str, rank: Int, figures: Figures, bench: Bench, request: Request) {
+pub fn expect_entry(section: Str, rank: Int, figures: Figures, bench: Bench, request: Request) {
   is_divider = figures.circuit is :divider(_, _)
   summary = read(section.lines()[0], "{rank}. ±_, _ the target: _ to _")
   expect shows_error(summary[0], figures.error)
@@ -327,58 +327,4 @@ test "the part to buy is the best where parts have the same bounds" (
   set_time_limit(120s)
   request = request_of(wish, drive)
   expect_faithful(stock_of(bins), if is_at_25 { at_25(request) } else { request }, 1)
-}
-
-test "a board's report shows each target's outcome, and every row of its lists" (
-  bins: [(Kind, Count); 4],
-  needs: [Need; 3],
-  is_doubled: Bool,
-  percent: Percent,
-) {
-  set_time_limit(120s)
-  (drawer, board) = (stock_of(bins), board_of(needs))
-  (bench, copies) = (Bench { stock: drawer }, 1 + Int(is_doubled))
-  made = plan.make(board, drawer, copies, Fraction(percent, 100))
-  sections = write_board(made, board, drawer, copies).split_text("\n\n").list()
-  expect sections[0] == "Board: 3 targets, {if is_doubled { "2 copies" } else { "1 copy" }}"
-  for at, target in board {
-    (request, section) = (target.request, "{sections[at + 1].trim_end()}")
-    body =
-      section.strip_prefix(heading(request).replace("Target", "T{at}")) else panic("no heading")
-    match made.outcomes[at] {
-      :drawn(found) =>
-        expect_entry("1. {body}", 1, model.figures_of(found.circuit, request), bench, request)
-      :short(found) => {
-        said = read(body, "Short of parts. With more, this would give ±_: _")
-        expect shows_error(said[0], model.figures_of(found.circuit, request).error)
-        expect bench.read_formula(said[1]) == model.wiring_of(found.circuit)
-      }
-      :unmet => expect body == "Nothing meets the target, even with more of these parts."
-    }
-  }
-
-  var lines = sections[4..].flat_map(section => section.lines())
-  if not made.picks.is_empty() { expect lines.remove(0) == "Pick list:" }
-  for row in made.picks {
-    spares: Text = match row.spares {
-      0 => ""
-      1 => " and 1 spare"
-      else => " and {row.spares} spares"
-    }
-
-    // What the row says that it gets and lacks has to add up to its share.
-    lack = (row.count * percent).ceil_div(100) - row.spares
-    lacking = if lack == 0 { "" } else { " and lacking {lack.with_noun("spare", "spares")}" }
-    pattern = "   {row.count} of _{spares}, leaving {row.left}{lacking}: {row.users.join(", ")}"
-    said = read(lines.remove(0), pattern)
-    expect bench.part_named(said[0]) == row.part
-  }
-
-  if not made.purchases.is_empty() { expect lines.remove(0) == "To buy:" }
-  for row in made.purchases {
-    said = read(lines.remove(0), "   {row.count} of _: {row.users.join(", ")}")
-    expect bench.part_named(said[0]) == row.part
-  }
-
-  expect lines.is_empty()
 }
