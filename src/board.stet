@@ -1,9 +1,9 @@
 // Reads a board: a list of named targets, with a line such as "PULLUP --ohms 10k" for each.
 import cli
-import ./bounds
 import ./options { Terms }
 import ./request { PartCount, Request }
 import ./stock { Stock, uncommented_lines }
+import ./wording
 
 const name_chars = ascii_set_where(c => c is 'a'..='z' | 'A'..='Z' | '0'..='9' | '_')
 
@@ -71,7 +71,7 @@ fn add_line(edit entries: List<Entry>, line: Str, defaults: Terms, stock: Stock)
 
   terms = parse_terms(words[1..], defaults)
   request = terms.request() catch mistake { fail Problem { reason: "{mistake.message}" } }
-  if bounds.drift_problem(stock, request.temperatures) is some(reason) { fail Problem { reason } }
+  if wording.drift_problem(stock, request.temperatures) is some(reason) { fail Problem { reason } }
   entries.push(Entry { name, request })
 }
 

@@ -5,7 +5,7 @@ import ./fraction { Fraction, Positive }
 import ./network { Circuit, Join, Network }
 import ./physics { Built, Sample, can_have_ohms, can_read, divider_ratio, joined_ohms }
 import ./rational { Rational, whole }
-import ./stock { Part, Stock }
+import ./stock { Part }
 
 // The temperature at which a part is within its tolerance, before any drift.
 pub const reference_celsius = 25
@@ -42,12 +42,6 @@ fn worst_drift(part: Part, temperatures: Temperatures) -> Fraction {
 // Returns false if the part could drift to zero ohms, which means that its figures are wrong.
 pub fn has_bounds(part: Part, temperatures: Temperatures) -> Bool {
   worst_drift(part, temperatures).is_below(Fraction(1))
-}
-
-// Says why a stock can't be used at these temperatures, if one of its parts has no bounds there.
-pub fn drift_problem(stock: Stock, temperatures: Temperatures) -> Text? {
-  bin = try stock.bins.first_where(bin => not has_bounds(bin.part, temperatures))
-  "{stock.name(bin.part)} would drift by 100% or more at these temperatures"
 }
 
 // Drift acts on the value that the part really has, so it compounds with the tolerance.

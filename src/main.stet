@@ -8,12 +8,12 @@ import io
 import system
 import ./board { Entry }
 import ./board_report
-import ./bounds
 import ./options { Mistake, Options, Terms }
 import ./plan
 import ./report
 import ./search
 import ./stock { Stock }
+import ./wording
 
 // It holds the message for the user.
 type BadInput { message: Text }
@@ -45,7 +45,7 @@ fn read_board(path: Path?, defaults: Terms, stock: Stock) -> List<Entry> {
 fn answer_target(options: Options) -> Answer {
   request = options.request()
   stock = read_stock(options.stock.path()).without_empty_bins()
-  if bounds.drift_problem(stock, request.temperatures) is some(message) {
+  if wording.drift_problem(stock, request.temperatures) is some(message) {
     fail BadInput { message }
   }
 

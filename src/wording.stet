@@ -1,4 +1,5 @@
 // The wording that one target and a board have in common.
+import ./bounds { Temperatures }
 import ./diagram
 import ./fraction { Fraction }
 import ./network { Circuit }
@@ -96,3 +97,9 @@ pub fn counted(count: Int, one: Str, many: Str) -> Text {
 }
 
 expect counted(1000, "copy", "copies") == "1000 copies"
+
+// Says why a stock can't be used at these temperatures, if one of its parts has no bounds there.
+pub fn drift_problem(stock: Stock, temperatures: Temperatures) -> Text? {
+  bin = try stock.bins.first_where(bin => not bounds.has_bounds(bin.part, temperatures))
+  "{stock.name(bin.part)} would drift by 100% or more at these temperatures"
+}
