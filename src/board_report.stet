@@ -6,7 +6,7 @@ import ./request { Request }
 import ./stock { Stock }
 import ./wording { counted, entry, error_text, heading, indented }
 
-fn outcome_text(outcome: plan.Outcome, stock: stock.Stock, request: request.Request) -> Text {
+fn outcome_text(outcome: Outcome, stock: Stock, request: Request) -> Text {
   match outcome {
     :drawn(found) => entry(found, stock, request)
     :short(found) => {
@@ -17,9 +17,8 @@ fn outcome_text(outcome: plan.Outcome, stock: stock.Stock, request: request.Requ
   }
 }
 
-fn pick_text(row: plan.Pick, stock: stock.Stock) -> Text {
+fn pick_text(row: Pick, stock: Stock) -> Text {
   spares = if row.spares == 0 { "" } else { " and {counted(row.spares, "spare", "spares")}" }
-
   lack = if row.lacking == 0 {
     ""
   } else {
@@ -31,12 +30,7 @@ fn pick_text(row: plan.Pick, stock: stock.Stock) -> Text {
 }
 
 // Takes the whole stock, and not what's left of it, so that each part keeps its name.
-pub fn write(
-  plan: plan.Plan,
-  board: [board.Entry],
-  stock: stock.Stock,
-  copies: plan.Copies,
-) -> Text {
+pub fn write(plan: Plan, board: [Entry], stock: Stock, copies: Copies) -> Text {
   targets = counted(board.size, "target", "targets")
   var sections: List<Text> = ["Board: {targets}, {counted(copies, "copy", "copies")}\n"]
   for at, target in board {

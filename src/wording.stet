@@ -9,33 +9,25 @@ import ./shortlist { Suggestion }
 import ./stock { Stock }
 import ./units { Precision, exact_or_about }
 
-fn ohms(value: fraction.Fraction, precision: units.Precision) -> Text {
-  units.quantity(value, "Ω", precision)
-}
-
-fn voltage(value: fraction.Fraction, precision: units.Precision) -> Text {
-  units.quantity(value, "V", precision)
-}
-
-fn current(value: fraction.Fraction, precision: units.Precision) -> Text {
-  units.quantity(value, "A", precision)
-}
+fn ohms(value: Fraction, precision: Precision) -> Text { units.quantity(value, "Ω", precision) }
+fn voltage(value: Fraction, precision: Precision) -> Text { units.quantity(value, "V", precision) }
+fn current(value: Fraction, precision: Precision) -> Text { units.quantity(value, "A", precision) }
 
 // Writes a value of the same kind as the target's.
-fn amount(target: request.Target, value: fraction.Fraction, precision: units.Precision) -> Text {
+fn amount(target: Target, value: Fraction, precision: Precision) -> Text {
   match target {
     :resistance(_) => ohms(value, precision)
     :ratio(_, _) => units.decimal(value, precision)
   }
 }
 
-pub fn error_text(error: fraction.Fraction) -> Text { "±{units.percent(error, :upper_bound)}" }
+pub fn error_text(error: Fraction) -> Text { "±{units.percent(error, :upper_bound)}" }
 
-pub fn verdict(circuit: network.Circuit, request: request.Request) -> Str {
+pub fn verdict(circuit: Circuit, request: Request) -> Str {
   if request.is_met_by(circuit) { "meets" } else { "misses" }
 }
 
-pub fn heading(request: request.Request, name: Str = "Target") -> Text {
+pub fn heading(request: Request, name: Str = "Target") -> Text {
   target = match request.target {
     :resistance(value) => units.exact_or_about(value, ohms)
     :ratio(share, none) => "a ratio of {units.exact_or_about(share, units.decimal)}"
@@ -57,7 +49,7 @@ pub fn heading(request: request.Request, name: Str = "Target") -> Text {
   "{name}: {target} within {within}, {temperatures} °C\nLoad: {load}\n"
 }
 
-fn heat_text(heat: power.Heat, stock: stock.Stock) -> Text {
+fn heat_text(heat: Heat, stock: Stock) -> Text {
   name = stock.name(heat.part)
   most = units.quantity(heat.watts, "W", :upper_bound)
   rating = heat.part.rating else return "{name} takes up to {most}, and has no stated rating"
@@ -68,11 +60,7 @@ fn heat_text(heat: power.Heat, stock: stock.Stock) -> Text {
   "{name} takes up to {if is_at_limit { limit } else { most }} of its {limit}"
 }
 
-pub fn entry(
-  suggestion: shortlist.Suggestion,
-  stock: stock.Stock,
-  request: request.Request,
-) -> Text {
+pub fn entry(suggestion: Suggestion, stock: Stock, request: Request) -> Text {
   circuit = suggestion.circuit
   extremes = request.bounds_of(circuit)
   low = amount(request.target, extremes.low, :lower_bound)
