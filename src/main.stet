@@ -44,6 +44,9 @@ fn read_board(path: Path?, defaults: Terms, stock: Stock) -> List<Entry> {
 
 fn answer_target(options: Options) -> Answer {
   request = options.request()
+
+  // One target never buys more of a listed part, as a board may. So a part that has run out mustn't
+  // lengthen another's name, or be refused for its drift.
   stock = read_stock(options.stock.path()).without_empty_bins()
   if wording.drift_problem(stock, request.temperatures) is some(message) {
     fail BadInput { message }

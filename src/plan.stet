@@ -96,7 +96,9 @@ fn serve(board: [Entry], stock: Stock, copies: Copies) -> List<Outcome> {
   }
 
   unlimited = stock.recounted(_ => Int.max_value())
-  var left_per_copy = stock.recounted(bin => bin.count / copies)
+
+  // The search would spend time on a part that has run out, so its bin is dropped.
+  var left_per_copy = stock.recounted(bin => bin.count / copies).without_empty_bins()
   var outcomes = List.filled(board.size, Outcome.unmet)
   for at in serving_order(board) {
     invariant outcomes.size == board.size
@@ -111,7 +113,9 @@ fn serve(board: [Entry], stock: Stock, copies: Copies) -> List<Outcome> {
 
     request = board[at].request
     if search.find_smallest(left_per_copy, request) is some(found) {
-      left_per_copy = left_per_copy.recounted(bin => bin.count - found.circuit.count_of(bin.part))
+      left_per_copy = left_per_copy
+        .recounted(bin => bin.count - found.circuit.count_of(bin.part))
+        .without_empty_bins()
       outcomes[at] = :drawn(found)
     } else if search.find_smallest(unlimited, request) is some(found) {
       outcomes[at] = :short(found)

@@ -117,35 +117,23 @@ pub fn Stock.count_of(self, part: Part) -> Int {
   @bins.first_where(bin => bin.part == part)?.count else 0
 }
 
-// Gives each bin a new count, and leaves out any that's then empty.
 pub fn Stock.recounted(self, new_count: pure fn(Bin) -> Int) -> Stock {
-  claim every bin in @bins { result.count_of(bin.part) == max(new_count(bin), 0) }
+  claim every bin in @bins { result.count_of(bin.part) == new_count(bin) }
   claim every part: Part {
     if not @lists(part) { result.count_of(part) == 0 }
   }
 
-  var bins = List<Bin>()
-  for done, bin in @bins {
-    invariant every kept in bins {
-      any earlier in @bins[..done] {
-        kept.part == earlier.part and kept.count == new_count(earlier)
-      }
-    }
-
-    invariant every earlier in @bins[..done] {
-      if new_count(earlier) > 0 {
-        any kept in bins { kept.part == earlier.part }
-      }
-    }
-
-    count = new_count(bin)
-    if count > 0 { bins.push(Bin { part: bin.part, count }) }
-  }
-
-  Stock { bins }
+  Stock { bins: @bins.map(bin => Bin { part: bin.part, count: new_count(bin) }) }
 }
 
-pub fn Stock.without_empty_bins(self) -> Stock { @recounted(bin => bin.count) }
+pub fn Stock.without_empty_bins(take self) -> Stock {
+  claim every part: Part { result.count_of(part) == (old self).count_of(part) }
+  claim every bin in result.bins { bin.count > 0 }
+
+  var bins = take @bins
+  bins.retain(bin => bin.count > 0)
+  Stock { bins }
+}
 
 // Names a part by its value and tolerance. Where another bin has the same ones, it adds the drift
 // and the rating, so that a name always says which drawer to open.

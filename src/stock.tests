@@ -61,6 +61,11 @@ test "a part that has run out is listed, but isn't in stock" {
   expect parse("1k 1% 50ppm 1W 0").without_empty_bins().bins.is_empty()
 }
 
+test "recounting keeps every bin, even one that it empties" {
+  recounted = parse("1k 1% 50ppm 1\n2k 1% 50ppm 5").recounted(bin => bin.count / 2)
+  expect recounted == parse("1k 1% 50ppm 0\n2k 1% 50ppm 2")
+}
+
 test "parts that look alike get longer names, in an order that doesn't depend on the file's" {
   lines = ["1k 1% 50ppm 1W 1", "1k 1% 50ppm 2W 1", "1k 1% 50ppm 1", "1k 1% 25ppm 1W 1"]
   first = each(0..4)
