@@ -1,10 +1,12 @@
 // Shares one stock among a board's targets, for every copy of the board.
+part proofs/plan
+
 import ./board { Entry }
 import ./request { Request }
 import ./search
 import ./shortlist { Suggestion }
 import ./spares { SpareShare, spares_due, spares_for }
-import ./stock { Part, Stock }
+import ./stock { Bin, Part, Stock }
 
 pub type Copies = Int where 1 <= it <= 1_000_000
 
@@ -54,8 +56,14 @@ pub spec fn picked_spares(picks: [Pick], part: Part) -> Int {
   picks.sum(row => if row.part == part { row.spares } else { 0 })
 }
 
-pub spec fn Pick.accounts_for(self, share: SpareShare) -> Bool {
-  @spares + @lacking == spares_due(@count, share)
+// All that a row promises, given how many of its part the drawn networks need and the stock holds.
+pub spec fn Pick.accounts_for(self, needed: Int, held: Int, share: SpareShare) -> Bool {
+  @count == needed
+    and @spares >= 0
+    and @left >= 0
+    and @count + @spares + @left == held
+    // No spare goes missing unreported, and none is said to be lacking while one is left.
+    and @spares + @lacking == spares_due(@count, share)
     and @lacking >= 0
     and (@lacking == 0 or @left == 0)
 }
@@ -125,14 +133,61 @@ fn serve(board: [Entry], stock: Stock, copies: Copies) -> List<Outcome> {
   outcomes
 }
 
-// Takes how many of a part each target uses.
-fn users(board: [Entry], uses: [Int]) -> List<Text> {
-  var names = List<Text>()
+// How many of a part some targets need for all copies, and those targets' names.
+data Demand { count: Int, users: List<Text> }
+
+// Takes how many of the part each target uses in one copy.
+fn Demand.of(uses: [Int], board: [Entry], copies: Copies) -> Demand {
+  claim result.count == copies * uses.sum()
+
+  var users = List<Text>()
   for at, entry in board {
-    if uses[at] > 0 { names.push(entry.name) }
+    if uses[at] > 0 { users.push(entry.name) }
   }
 
-  names
+  Demand { count: copies * uses.sum(), users }
+}
+
+// Spares come only from what no target took, so a row may get less than its share.
+fn pick_from(bin: Bin, take drawn: Demand, share: SpareShare) -> Pick {
+  due = spares_for(drawn.count, share)
+  spares = min(due, bin.count - drawn.count)
+  left = bin.count - drawn.count - spares
+  Pick {
+    part: bin.part,
+    count: drawn.count,
+    spares,
+    lacking: due - spares,
+    left,
+    users: drawn.users,
+  }
+}
+
+// The short targets need their parts and spares of their own, and can have what the pick leaves.
+fn purchase_after(pick: Pick, take short: Demand, share: SpareShare) -> Purchase {
+  missing = short.count + spares_for(short.count, share) - pick.left
+  Purchase { part: pick.part, count: max(missing, 0), users: short.users }
+}
+
+// A bin's row on each list. One whose count is zero is left off its list.
+data Rows { pick: Pick, purchase: Purchase }
+
+fn rows_for(
+  bin: Bin,
+  board: [Entry],
+  outcomes: [Outcome],
+  copies: Copies,
+  share: SpareShare,
+) -> Rows {
+  proved require copies * drawn_uses(outcomes, bin.part) <= bin.count
+  claim result.are_for(bin, outcomes, copies, share)
+
+  taken = outcomes.map(outcome => outcome.takes(bin.part))
+  wanted = outcomes.map(outcome => outcome.wants(bin.part))
+  prove taken.sum() == drawn_uses(outcomes, bin.part)
+  prove wanted.sum() == short_uses(outcomes, bin.part)
+  pick = pick_from(bin, Demand.of(taken, board, copies), share)
+  Rows { purchase: purchase_after(pick, Demand.of(wanted, board, copies), share), pick }
 }
 
 pub fn make(board: [Entry], stock: Stock, copies: Copies, share: SpareShare) -> Plan {
@@ -158,14 +213,12 @@ pub fn make(board: [Entry], stock: Stock, copies: Copies, share: SpareShare) -> 
   }
 
   claim every row in result.picks {
-    row.count == copies * drawn_uses(result.outcomes, row.part)
-      and row.spares >= 0
-      and row.left >= 0
-      and row.count + row.spares + row.left == stock.count_of(row.part)
+    row.accounts_for(
+      copies * drawn_uses(result.outcomes, row.part),
+      stock.count_of(row.part),
+      share,
+    )
   }
-
-  // No spare goes missing unreported, and none is said to be lacking while one is left.
-  claim every row in result.picks { row.accounts_for(share) }
 
   // The parts to buy are enough for the whole board and both lists' spares, and no more.
   claim every part: Part {
@@ -178,84 +231,19 @@ pub fn make(board: [Entry], stock: Stock, copies: Copies, share: SpareShare) -> 
   }
 
   outcomes = serve(board, stock, copies)
-  var picks = List<Pick>(), purchases = List<Purchase>()
+  var rows = List<Rows>()
   for done, bin in stock.bins {
-    invariant every kind: Part {
-      picked(picks, kind)
-        == if stock.bins[..done].any(each => each.part == kind) {
-          copies * drawn_uses(outcomes, kind)
-        } else {
-          0
-        }
-    }
+    invariant are_rows_for(rows, stock.bins[..done], outcomes, copies, share)
 
-    invariant every kind: Part {
-      picked_spares(picks, kind)
-        == if stock.bins[..done].any(each => each.part == kind) {
-          min(
-            spares_due(copies * drawn_uses(outcomes, kind), share),
-            stock.count_of(kind) - copies * drawn_uses(outcomes, kind),
-          )
-        } else {
-          0
-        }
-    }
-
-    invariant every row in picks {
-      row.count == copies * drawn_uses(outcomes, row.part)
-        and row.spares >= 0
-        and row.left >= 0
-        and row.count + row.spares + row.left == stock.count_of(row.part)
-    }
-
-    invariant every row in picks { row.accounts_for(share) }
-    invariant every kind: Part {
-      bought(purchases, kind)
-        == if stock.bins[..done].any(each => each.part == kind) {
-          max(
-            copies * (drawn_uses(outcomes, kind) + short_uses(outcomes, kind))
-              + picked_spares(picks, kind)
-              + spares_due(copies * short_uses(outcomes, kind), share)
-              - stock.count_of(kind),
-            0,
-          )
-        } else {
-          0
-        }
-    }
-
-    part = bin.part
-    taken = outcomes.map(outcome => outcome.takes(part))
-    prove taken.sum() == drawn_uses(outcomes, part)
-    prove bin.count == stock.count_of(part)
-    prove not stock.bins[..done].any(each => each.part == part)
-    count = copies * taken.sum()
-
-    // Spares come only from what no target took, so a row may get less than its share.
-    due = spares_for(count, share)
-    spares = min(due, bin.count - count)
-    left = bin.count - count - spares
-    if count > 0 {
-      picks.push(Pick {
-        part,
-        count,
-        spares,
-        lacking: due - spares,
-        left,
-        users: users(board, taken),
-      })
-    }
-
-    wanted = outcomes.map(outcome => outcome.wants(part))
-    prove wanted.sum() == short_uses(outcomes, part)
-    needed = copies * wanted.sum()
-    missing = needed + spares_for(needed, share) - left
-    if missing > 0 {
-      purchases.push(Purchase { part, count: missing, users: users(board, wanted) })
-    }
+    rows.push(rows_for(bin, board, outcomes, copies, share))
   }
 
-  Plan { outcomes, picks, purchases }
+  proof each_part_has_one_row(rows)
+  Plan {
+    picks: rows.map(row => row.pick).filter(pick => pick.count > 0),
+    purchases: rows.map(row => row.purchase).filter(purchase => purchase.count > 0),
+    outcomes,
+  }
 }
 
 pub fn Plan.is_complete(self) -> Bool { @outcomes.all(outcome => outcome is :drawn(_)) }
