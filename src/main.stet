@@ -52,7 +52,7 @@ fn answer_target(options: Options) -> Answer {
     fail BadInput { message }
   }
 
-  findings = search.find(stock, request, options.top else 5)
+  findings = search.find(stock, request, options.list_length())
   Answer { report: report.write(findings, stock, request), is_met: findings.meets_target(request) }
 }
 
@@ -61,7 +61,7 @@ fn answer_board(options: Options) -> Answer {
   share = options.spare_share()
   stock = read_stock(options.stock.path())
   entries = read_board(options.board?.path(), defaults, stock)
-  copies = options.copies else 1
+  copies = options.board_copies()
   made = plan.make(entries, stock, copies, share)
   Answer { report: board_report.write(made, entries, stock, copies), is_met: made.is_complete() }
 }

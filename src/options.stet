@@ -9,6 +9,15 @@ import ./shortlist { Length }
 import ./spares { SpareShare }
 import ./units
 
+// What an option is if it's left out. The last three are optional in `Options`, so that one that's
+// given in the wrong mode is noticed. Their help has to repeat them, and a test holds it to these.
+const default_within = "2%"
+const default_temp = "0..70"
+const default_parts = 4
+const default_top = 5
+const default_copies = 1
+const default_spares = "0%"
+
 // Finds the series and parallel networks of your stocked resistors that come closest to a
 // resistance or a divider ratio, ranked by their worst-case error.
 pub data Options {
@@ -16,10 +25,10 @@ pub data Options {
   ohms: Text?,  // the resistance to aim for, such as 3k14
   ratio: Text?,  // or the divider's output over its input, such as 0.66 or 3.3/5
   total: Text?,  // the range of a divider's total resistance, such as 10k..100k
-  within: Text = "2%",  // the error that still meets the target
-  temp: Text = "0..70",  // the parts' temperature in °C, or its range
+  within: Text = default_within,  // the error that still meets the target
+  temp: Text = default_temp,  // the parts' temperature in °C, or its range
   load: Text?,  // the voltage across it all or the current through it, such as 12V or 20mA
-  parts: PartCount = 4,  // the most parts to use
+  parts: PartCount = default_parts,  // the most parts to use
   top: Length?,  // how many networks to draw, 5 by default
   board: cli.FileOrDash?,  // or a list of targets, with lines such as "PULLUP --ohms 10k"
   copies: Copies?,  // how many of the board to build, 1 by default
@@ -147,8 +156,10 @@ pub fn Options.board_defaults(self) -> Terms {
   Terms { within: @within, temp: @temp, parts: @parts }
 }
 
+pub fn Options.list_length(self) -> Length { @top else default_top }
+pub fn Options.board_copies(self) -> Copies { @copies else default_copies }
+
 pub fn Options.spare_share(self) -> SpareShare {
-  text = @spares else return Fraction(0)
-  share = units.parse_percent(text) else fail Mistake.spares
+  share = units.parse_percent(@spares else default_spares) else fail Mistake.spares
   SpareShare.of(share) else fail Mistake.spares
 }
