@@ -1,6 +1,6 @@
 // Reads a board: a list of named targets, with a line such as "PULLUP --ohms 10k" for each.
 import cli
-import ./options { Terms }
+import ./options { Defaults, Given, Terms }
 import ./request { PartCount, Request }
 import ./stock { Stock, uncommented_lines }
 import ./wording
@@ -38,7 +38,7 @@ fn at_most_one<T: Copy>(values: [T], option: Str) -> T? {
   values.first()
 }
 
-fn parse_terms(words: [Str], defaults: Terms) -> Terms {
+fn parse_terms(words: [Str], defaults: Defaults) -> Terms {
   line = cli.parse<Line>("respick", words) catch e {
     if e.reason is :no_operands | :help {
       fail Problem { reason: "only a target's options and their values may follow its name" }
@@ -52,13 +52,13 @@ fn parse_terms(words: [Str], defaults: Terms) -> Terms {
     ratio: at_most_one(line.ratio, "--ratio"),
     total: at_most_one(line.total, "--total"),
     load: at_most_one(line.load, "--load"),
-    within: at_most_one(line.within, "--within") else defaults.within,
-    temp: at_most_one(line.temp, "--temp") else defaults.temp,
+    within: Given.of(at_most_one(line.within, "--within"), defaults.within),
+    temp: Given.of(at_most_one(line.temp, "--temp"), defaults.temperatures),
     parts: at_most_one(line.parts, "--parts") else defaults.parts,
   }
 }
 
-fn add_line(edit entries: List<Entry>, line: Str, defaults: Terms, stock: Stock) {
+fn add_line(edit entries: List<Entry>, line: Str, defaults: Defaults, stock: Stock) {
   words = line.words().list()
   name = words.first() else return
   if not name.bytes.all(byte => name_chars.has(byte)) {
@@ -76,7 +76,7 @@ fn add_line(edit entries: List<Entry>, line: Str, defaults: Terms, stock: Stock)
 }
 
 // A line takes its --within, --temp and --parts from `defaults`, unless it has its own.
-pub fn parse(text: Str, defaults: Terms, stock: Stock) -> List<Entry> {
+pub fn parse(text: Str, defaults: Defaults, stock: Stock) -> List<Entry> {
   var entries = List<Entry>()
   for index, line in uncommented_lines(text) {
     add_line(edit entries, line, defaults, stock) catch problem {

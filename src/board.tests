@@ -1,11 +1,15 @@
 import ./bounds { Bounds, Temperatures }
 import ./fraction { Fraction }
-import ./helpers { request_for }
+import ./helpers { request_for, room }
 import ./options { Mistake }
 
 // The stock's one part drifts by 100% at 125 °C.
-fn read(text: Str, temp: Str = "25", parts: PartCount = 4) -> List<Entry> {
-  parse(text, Terms { within: "1%", temp, parts }, stock.parse("1k 1% 10000ppm 2"))
+fn read(text: Str, temperatures: Temperatures = room, parts: PartCount = 4) -> List<Entry> {
+  parse(
+    text,
+    Defaults { within: Fraction(1, 100), temperatures, parts },
+    stock.parse("1k 1% 10000ppm 2"),
+  )
 }
 
 test "each option is read into its own place, and outranks its default" {
@@ -62,7 +66,8 @@ test "no option may be repeated, even with the same value" {
 }
 
 test "a default that can't be used only matters on a line that takes it" {
-  expect read("A --ohms 1k --temp 124\nB --ohms 1k", temp: "125") fails BadLine(hot)
+  too_hot = Temperatures { coldest: 125, hottest: 125 }
+  expect read("A --ohms 1k --temp 124\nB --ohms 1k", too_hot) fails BadLine(hot)
     and hot.line_number == 2
   expect read("A --ratio 0.5 --parts 2\nB --ratio 0.5", parts: 1) fails BadLine(small)
     and small == BadLine { line_number: 2, reason: "{Mistake.parts.message}" }

@@ -3,7 +3,7 @@ import ./board { Entry }
 import ./bounds { Bounds, Temperatures }
 import ./fraction { Fraction }
 import ./network { Circuit, Join, Network }
-import ./options { Terms }
+import ./options { Defaults }
 import ./power { Load }
 import ./request { PartCount, Request, Target }
 import ./stock { Part, Stock }
@@ -151,5 +151,5 @@ pub fn board_of(needs: [Need]) -> List<Entry> {
 }
 
 pub fn read_board(text: Str, stock: Stock) -> List<Entry> {
-  board.parse(text, Terms { within: "2%", temp: "25", parts: 4 }, stock)
+  board.parse(text, Defaults { within: Fraction(2, 100), temperatures: room, parts: 4 }, stock)
 }

@@ -8,7 +8,7 @@ import io
 import system
 import ./board { Entry }
 import ./board_report
-import ./options { Mistake, Options, Terms }
+import ./options { Defaults, Mistake, Options }
 import ./plan
 import ./report
 import ./search
@@ -32,7 +32,7 @@ fn read_stock(path: Path?) -> Stock {
   }
 }
 
-fn read_board(path: Path?, defaults: Terms, stock: Stock) -> List<Entry> {
+fn read_board(path: Path?, defaults: Defaults, stock: Stock) -> List<Entry> {
   text = read_text(path, "the board")
   entries = board.parse(text, defaults, stock) catch e {
     fail BadInput { message: "line {e.line_number} of the board: {e.reason}" }

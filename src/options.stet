@@ -47,14 +47,20 @@ pub Options is cli.Cli {
   spares as "--spares PERCENT"
 }
 
+// What a board's lines take from the command line, unless they have their own.
+pub data Defaults { within: Fraction, temperatures: Temperatures, parts: PartCount }
+
+// An option's text, or else the default that it takes, which has been read already.
+pub type Given<T> = written(Text) | by_default(T)
+
 // One target's options, as they're written on the command line or on a line of a board.
 pub data Terms {
-  ohms: Text? = none,
-  ratio: Text? = none,
-  total: Text? = none,
-  load: Text? = none,
-  within: Text,
-  temp: Text,
+  ohms: Text?,
+  ratio: Text?,
+  total: Text?,
+  load: Text?,
+  within: Given<Fraction>,
+  temp: Given<Temperatures>,
   parts: PartCount,
 }
 
@@ -100,6 +106,20 @@ fn parse_load(text: Str) -> Load? {
   Load.amps(try Positive.of(try units.parse_quantity(text, "A")))
 }
 
+fn read_within(text: Str) -> Fraction { units.parse_percent(text) else fail Mistake.within }
+fn read_temp(text: Str) -> Temperatures { parse_temperatures(text) else fail Mistake.temp }
+
+pub fn Given.of<T>(take text: Text?, take default: T) -> Given<T> {
+  if text is some(own) { :written(own) } else { :by_default(default) }
+}
+
+fn Given.value<T: Copy + Owned>(self, read_text: fn(Str) -> T fails Mistake) -> T {
+  match self {
+    :written(text) => read_text(text)
+    :by_default(value) => value
+  }
+}
+
 fn Terms.target(self) -> Target {
   match (@ohms, @ratio) {
     (some(text), none) => {
@@ -121,8 +141,8 @@ pub fn Terms.request(self) -> Request {
 
   Request {
     target: @target(),
-    within: units.parse_percent(@within) else fail Mistake.within,
-    temperatures: parse_temperatures(@temp) else fail Mistake.temp,
+    within: @within.value(read_within),
+    temperatures: @temp.value(read_temp),
     load: if @load is some(text) { parse_load(text) else fail Mistake.load } else { none },
     max_parts: @parts,
   }
@@ -138,22 +158,20 @@ pub fn Options.request(self) -> Request {
     ratio: @ratio,
     total: @total,
     load: @load,
-    within: @within,
-    temp: @temp,
+    within: :written(@within),
+    temp: :written(@temp),
     parts: @parts,
   }.request()
 }
 
-// Returns the terms that a board's lines start from. A mistake in one isn't any line's fault.
-pub fn Options.board_defaults(self) -> Terms {
+// The defaults are read here, since a mistake in one isn't any line's fault.
+pub fn Options.board_defaults(self) -> Defaults {
   if (@ohms else @ratio else @total else @load) is not none or @top is not none {
     fail Mistake.beside_board
   }
 
   if @stock.text() == "-" and @board?.text() == "-" { fail Mistake.shared_input }
-  if units.parse_percent(@within) is none { fail Mistake.within }
-  if parse_temperatures(@temp) is none { fail Mistake.temp }
-  Terms { within: @within, temp: @temp, parts: @parts }
+  Defaults { within: read_within(@within), temperatures: read_temp(@temp), parts: @parts }
 }
 
 pub fn Options.list_length(self) -> Length { @top else default_top }

@@ -131,3 +131,17 @@ test "a mistake in the command line is reported first, and then one in the stock
       == refusal("line 2 of the stock list: the drift has to be in ppm for each °C, such as 100ppm")
   })
 }
+
+test "of two mistakes in a target's options, the same one is reported wherever they're given"
+    with scenarios {
+  (arguments, mistake) = each(
+    ("--within 1 --ohms 0", Mistake.ohms),
+    ("--temp 9..1 --within 1 --ohms 1k", Mistake.within),
+    ("--load 12 --temp 9..1 --ohms 1k", Mistake.temp),
+  )
+  with_tool(() => {
+    expect run_command("drawer {arguments}") == refusal("{mistake.message} (see --help)")
+    expect run_command("drawer --board -", input: "A {arguments}")
+      == refusal("line 1 of the board: {mistake.message}")
+  })
+}
