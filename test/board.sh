@@ -1,18 +1,13 @@
 #!/bin/sh
 # On 672 values, a board of 100 targets that each need one or two parts should take a few seconds at
-# most. The limit is five times what one plain request takes, so it doesn't depend on the machine.
+# most. The limit is five times what one plain request takes.
 set -eu
+. "$(dirname "$0")/helpers.sh"
 
-awk 'BEGIN {
-  for (decade = 0; decade < 7; decade++)
-    for (i = 0; i < 96; i++)
-      printf "%.2f 1%% 100ppm 1/4W x20\n", int(100 * 10 ^ (i / 96) + 0.5) * 10 ^ decade / 100
-}' > stock
+series 96 0 6 '1% 100ppm 1/4W x20' > stock
 echo '10k 0.1% 25ppm 1/8W x1' >> stock
 
-start=$(date +%s%N)
-"$PROGRAM" stock --ohms 3141 > out
-limit=$((($(date +%s%N) - start) * 5 / 1000000000 + 1))
+set_limit 5 1 stock --ohms 3141
 
 # Takes how many targets should get their parts and how many should be short, an awk expression for
 # the options of target i, and any more arguments.
@@ -21,12 +16,10 @@ check() {
   options=$3
   shift 3
   awk "BEGIN { for (i = 0; i < 100; i++) print \"T\" i, $options }" > board
-  code=0
-  timeout "$limit" "$PROGRAM" stock --board board "$@" > out || code=$?
+  run stock --board board "$@"
   got=$(awk '/meets the target:/ { d++ } /^Short/ { s++ } END { print d + 0, "drawn,", s + 0, "short" }' out)
   if [ "$code" -gt 1 ] || [ "$got" != "$expected" ]; then
-    echo "$options $*: expected $expected within $limit s, but got $got and exit code $code"
-    exit 1
+    fail "$expected (not $got) for $options"
   fi
 }
 

@@ -1,24 +1,20 @@
 #!/bin/sh
-# Runs the built program on seven decades of the E96 series, which is 672 values. Trying every
-# network of those would take hours, so this fails if the search stops ruling them out.
+# Checks the answers on seven decades of the E96 series, which is 672 values. Trying every network
+# of those would take hours, so this fails if the search stops ruling them out.
 set -eu
+. "$(dirname "$0")/helpers.sh"
 
-awk 'BEGIN {
-  for (decade = 0; decade < 7; decade++)
-    for (i = 0; i < 96; i++)
-      printf "%.2f 1%% 100ppm 1/4W x20\n", int(100 * 10 ^ (i / 96) + 0.5) * 10 ^ decade / 100
-}' > stock
+series 96 0 6 '1% 100ppm 1/4W x20' > stock
+limit=60
 
 # Takes the exit code and the text to expect, and then the arguments.
 check() {
   expected_code=$1
   expected_text=$2
   shift 2
-  code=0
-  timeout 60 "$PROGRAM" stock "$@" > out || code=$?
+  run stock "$@"
   if [ "$code" != "$expected_code" ] || ! grep -qF -- "$expected_text" out; then
-    echo "$*: expected '$expected_text' and exit code $expected_code, but got $code: $(cat out)"
-    exit 1
+    fail "'$expected_text' and exit code $expected_code"
   fi
 }
 
