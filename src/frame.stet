@@ -40,7 +40,7 @@ fn span_around(layers: [Layer], core: Span) -> Span {
 pub fn Frame.total(self, core: Span) -> Span { span_around(@layers, core) }
 
 // Estimates a resistor's ohms or a divider's ratio.
-pub fn Frame.value(self, core: Span) -> Span {
+pub inline fn Frame.value(self, core: Span) -> Span {
   outer = @layers.first() else return core
   inside = span_around(@layers[1..], core)
   match outer.link {

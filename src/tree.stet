@@ -2,10 +2,10 @@
 // items, one test can rule them all out.
 
 // The items from `start` up to `end`. Lists of the same size have the same nodes.
-pub type Node { start: Int, end: Int }
+pub type Node { start: Size, end: Size }
 
 fn Node.is_leaf(self) -> Bool { @end - @start == 1 }
-fn Node.middle(self) -> Int { (@start + @end) / 2 }
+fn Node.middle(self) -> Size { (@start + @end) / 2 }
 
 fn Node.halves(self) -> (Node, Node) {
   (Node { start: @start, end: @middle() }, Node { start: @middle(), end: @end })
