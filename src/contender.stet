@@ -12,8 +12,8 @@ import ./space { Space }
 import ./stock { Part }
 
 type Verdict =
-  | won  // It's the best so far, so another with the same error would lose.
-  | lost
+  | won          // It's the best so far, so another with the same error would lose.
+  | lost         // No part of it can be tightened enough.
   | not_allowed  // It would have won, but passes a count or a limit as it's stocked.
 
 // The search with one grade of part to buy.
@@ -51,7 +51,7 @@ fn Trial.run(edit self, most_parts: Int) {
 
 fn Trial.try_frame(edit self, frame: Frame, catalog: Catalog, narrowest: Narrowest) {
   (space, tight_frame) = (@space, frame.with_spans(@tightened))
-  cores = space.cores_for(frame, catalog, 0, (core, node) => {
+  cores = space.cores_for(frame, catalog, most_in_order: 0, may_fit: (core, node) => {
     @may_win(frame, tight_frame, core, narrowest.at(node, catalog))
   })
 

@@ -118,6 +118,7 @@ pub fn Frame.fillings(
   families: Families,
   limits: Limits,
 ) -> List<List<Filling>> {
+  // Having no load is as good as having no current, which every rating allows.
   var supply = limits.load else Supply.current(0.0), choices = List<List<Filling>>()
   for depth, layer in @layers {
     (own, onward) = layer.split(supply, span_around(@layers[depth + 1..], core.span()))

@@ -54,8 +54,8 @@ fn Search.new(space: Space, length: Length, take first_cutoff: Cutoff) -> Search
 fn Search.run(edit self, size: PartCount) {
   space = @space
   space.for_each_frame(size, (frame, catalog) => {
-    // A batch is sorted before it's judged, so the order of that many cores costs nothing.
-    cores = space.cores_for(frame, catalog, batch_size, (core, _) => {
+    // A batch is sorted before it's judged, so cores that fit in one needn't be shuffled.
+    cores = space.cores_for(frame, catalog, most_in_order: batch_size, may_fit: (core, _) => {
       frame.value(core).may_be_inside(@cutoff.window)
     })
 
