@@ -51,9 +51,8 @@ Ranking networks:
 
 The part to buy:
 - Its tolerance is one of the grades, which are 10, 5, 2, 1, 0.5, 0.25, 0.1, 0.05, 0.02 and 0.01%.
-- It may replace one part of any network with fewer parts than the larger one, if that network keeps
-  the counts, the ratings and `--total` as it's stocked. Of those that tie, any will do. Its formula
-  keeps the order that the network has as it's stocked.
+- It goes in a network that the stock's counts allow as it's stocked, and the formula keeps that
+  network's order. Of those that tie, any will do.
 - None is shown where another part doesn't help.
 
 A board's short targets:
